@@ -1,0 +1,26 @@
+// Helpers for the tests that run the real server on a simulated network, disk and clock.
+import json
+import server/scenarios { Reply, TestClient, anonymous, as_user }
+import ./sudoku/samples { givens, solution }
+
+pub const server_settings: List<Text> = ["COACH_NAME=head", "COACH_PASSWORD=head password"]
+
+fn enter(path: Str, name: Str) -> TestClient {
+  as_user(name).with_login(anonymous().post(path, "name={name}&password={name}+password", :form))
+}
+
+pub fn sign_up(name: Str) -> TestClient { enter("/join", name) }
+
+pub fn log_in(name: Str) -> TestClient { enter("/login", name) }
+
+pub fn puzzle_body(title: Str, puzzle_givens: Str, puzzle_solution: Str) -> Text {
+  json.object()
+    .put("title", title)
+    .put("givens", puzzle_givens)
+    .put("solution", puzzle_solution)
+    .finish()
+}
+
+pub fn post_puzzle(coach: TestClient, title: Str = "Warm-up") -> Reply {
+  coach.post("/puzzles", puzzle_body(title, givens, solution))
+}

@@ -1,0 +1,60 @@
+// Hints for Your Grid: a sudoku team's puzzles, tips and grids, over HTTP. sudoku/ has the logic,
+// state.stet has the stored data and its rules, and access.stet says who may see what. NOTES.md
+// lists what must always hold.
+
+import cores
+import settings
+import system
+import server/auth
+import server/config
+import server/http
+import server/members
+import server/private_rows
+import server/saved_state
+import ./accounts
+import ./puzzles
+import ./roles { Role }
+import ./state { database }
+
+claim never uses private_rows.read_as
+
+fn add_routes(edit router: http.Router<Text>) {
+  accounts.add_routes(edit router)
+  puzzles.add_routes(edit router)
+  router.health("/healthz", () => true)
+}
+
+fn sign_in(request: http.SignInRequest) -> auth.SignIn<Text> {
+  members.identify_caller(request, database.members())
+}
+
+// HOSTS lists the names that the server answers to, and DATA is the folder for its data. COACH_NAME
+// and COACH_PASSWORD make the head coach's account.
+fn main() {
+  system.private_file_modes()  // so that this machine's other users can't read what it saves
+  host = settings.host("HOST") else "127.0.0.1"
+  port = settings.port("PORT") else 8080
+
+  http_config = http.Config {
+    max_body: 65_536,
+    staff_role: Role.coach.rank,
+    logged_params: ["id"],  // The log shows each write's :id, so it mustn't be a secret.
+  }
+
+  // Check the settings first, since opening the data may upgrade it, and that can't be undone.
+  http_config.validate(host)
+  with saved_state.Store = database.open() {
+    members.add_admin_from_env("COACH_NAME", "COACH_PASSWORD", database, Role.head_coach.rank)
+    cores.each(config.core_count(port), _ => {
+      http.serve(
+        host,
+        port,
+        http_config,
+        sign_in,
+        http.coded_errors,
+        add_routes,
+        store: database.upkeep(),
+      )
+    })
+  }
+}

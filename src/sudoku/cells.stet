@@ -1,0 +1,43 @@
+// The geometry of a 9 by 9 grid.
+
+// Cells are numbered row by row, from the top left.
+pub type Cell = u8 where it < 81
+pub type Digit = u8 where 1 <= it <= 9
+
+pub fn row_of(cell: Cell) -> Int { Int(cell) / 9 }
+
+pub fn column_of(cell: Cell) -> Int { Int(cell) % 9 }
+
+pub fn box_of(cell: Cell) -> Int { row_of(cell) / 3 * 3 + column_of(cell) / 3 }
+
+// Peers are two cells in the same row, column or box, which therefore can't hold the same digit.
+pub fn are_peers(a: Cell, b: Cell) -> Bool {
+  a != b and (row_of(a) == row_of(b) or column_of(a) == column_of(b) or box_of(a) == box_of(b))
+}
+
+// A digit or a gap for each cell. As text, it's 81 characters, with "." or "0" for a gap.
+pub data Digits { cells: [Digit?; 81] }
+
+pub Digits is Shown {
+  fn text(self) -> Text {
+    @cells.map(cell => if cell is some(digit) { "{digit}" } else { "." }).join("")
+  }
+}
+
+pub Digits is FromText {
+  misfit = "must be 81 characters, each 1 to 9, or . or 0 for an empty cell"
+
+  fn read(text: Str) -> Digits? {
+    if text.size != 81 { return none }
+    var cells: [Digit?; 81] = [none; 81]
+    for cell, byte in text.bytes {
+      if byte is not '.' | '0' { cells[cell] = try parse_digit(byte) }
+    }
+
+    Digits { cells }
+  }
+}
+
+pub fn parse_digit(byte: u8) -> Digit? {
+  if byte is '1'..='9' { Digit(byte - '0') } else { none }
+}

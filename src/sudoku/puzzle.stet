@@ -1,0 +1,45 @@
+// A puzzle and its solution.
+import server/store
+import ./cells { are_peers, Cell, Digit, Digits }
+
+pub type Puzzle { pub readonly givens: Digits, pub readonly solution: [Digit; 81] }
+  // No row, column or box of the solution repeats a digit, so each has every digit once.
+  claim every a in 0..81 {
+    every b in 0..81 {
+      if are_peers(Cell(a), Cell(b)) { @solution[a] != @solution[b] }
+    }
+  }
+  claim every cell in 0..81 {
+    if @givens.cells[cell] is some(digit) { digit == @solution[cell] }
+  }
+
+pub Puzzle is store.Row
+pub Puzzle is Equal
+
+pub type Flaw = solution_has_gap | solution_repeats_digit | given_differs
+
+pub fn Puzzle.new(givens: Digits, solved: Digits) -> Puzzle {
+  claim if succeeds { result.givens == givens }
+  claim if succeeds {
+    every cell in 0..81 { solved.cells[cell] == result.solution[cell] }
+  }
+
+  var solution: [Digit; 81] = [1; 81]
+  for cell in 0..81 {
+    solution[cell] = solved.cells[cell] else fail Flaw.solution_has_gap
+  }
+
+  for a in 0..81 {
+    for b in 0..81 {
+      if are_peers(Cell(a), Cell(b)) and solution[a] == solution[b] {
+        fail Flaw.solution_repeats_digit
+      }
+    }
+  }
+
+  for cell in 0..81 {
+    if givens.cells[cell] is some(digit) and digit != solution[cell] { fail Flaw.given_differs }
+  }
+
+  Puzzle { givens, solution }
+}
