@@ -13,6 +13,19 @@ pub fn sign_up(name: Str) -> TestClient { enter("/join", name) }
 
 pub fn log_in(name: Str) -> TestClient { enter("/login", name) }
 
+pub fn id_of(member: TestClient) -> Text { member.get("/me").text_at("id") }
+
+pub fn set_role(coach: TestClient, member: TestClient, role: Str) -> Reply {
+  coach.put("/members/{id_of(member)}/role", json.object().put("role", role).finish())
+}
+
+// Signs someone up, and has the coach let them in.
+pub fn admit(coach: TestClient, name: Str, role: Str = "solver") -> TestClient {
+  member = sign_up(name)
+  expect set_role(coach, member, role).status() == 200
+  member
+}
+
 pub fn puzzle_body(title: Str, puzzle_givens: Str, puzzle_solution: Str) -> Text {
   json.object()
     .put("title", title)

@@ -15,11 +15,13 @@ import ./accounts
 import ./puzzles
 import ./roles { Role }
 import ./state { database }
+import ./team
 
 claim never uses private_rows.read_as
 
 fn add_routes(edit router: http.Router<Text>) {
   accounts.add_routes(edit router)
+  team.add_routes(edit router)
   puzzles.add_routes(edit router)
   router.health("/healthz", () => true)
 }

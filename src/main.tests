@@ -1,6 +1,6 @@
 // These tests run the real server on a simulated network, disk and clock.
 import server/scenarios { anonymous, day, kill, start, wait }
-import ./clients { log_in, post_puzzle, puzzle_body, server_settings, sign_up }
+import ./clients { admit, log_in, set_role, post_puzzle, puzzle_body, server_settings, sign_up }
 import ./sudoku/samples { givens, solution }
 
 with scenarios
@@ -15,6 +15,44 @@ test "an old session needs the password to delete the account" {
     wait(day)
     expect ann.delete("/me").status() == 403
     expect ann.call("DELETE", "/me", `{"password":"ann password"}`).status() == 204
+  })
+}
+
+// The team
+
+test "a newcomer is an outsider until a coach lets them in" {
+  with_server(() => {
+    (head, ann) = (log_in("head"), sign_up("ann"))
+    expect ann.get("/me").text_at("role") == "outsider"
+    expect set_role(ann, ann, "solver").status() == 403
+    expect set_role(head, ann, "solver").text_at("role") == "solver"
+    expect ann.get("/me").text_at("role") == "solver"
+    expect set_role(ann, ann, "coach").status() == 403
+    expect head.put("/members/nobody/role", `{"role":"solver"}`).status() == 404
+  })
+}
+
+test "only the head coach dismisses a coach" {
+  with_server(() => {
+    head = log_in("head")
+    (cy, di) = (admit(head, "cy", "coach"), admit(head, "di", "coach"))
+    expect set_role(cy, di, "solver").status() == 403
+    expect set_role(cy, head, "solver").status() == 403
+    expect set_role(cy, sign_up("ann"), "head_coach").status() == 403
+    expect post_puzzle(di).status() == 201
+    expect set_role(head, di, "solver").status() == 200
+    expect post_puzzle(di).status() == 403
+  })
+}
+
+test "a coach lists the members a page at a time" {
+  with_server(() => {
+    head = log_in("head")
+    expect admit(head, "ann").get("/members").status() == 403
+    first = head.get("/members?limit=1")
+    second = head.get("/members?limit=1&from={first.text_at("next")}")
+    expect [first, second].map(page => page.text_at("members.0.name")).sorted() == ["ann", "head"]
+    expect second.json_at("next") == "null"
   })
 }
 

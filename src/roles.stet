@@ -7,3 +7,7 @@ pub table Role | rank: Int {
   coach        | 2
   head_coach   | 3
 }
+
+pub fn role_of(rank: Int) -> Role {
+  Role.all.first_where(role => role.rank == rank) else panic("only a Role's rank is ever saved")
+}
