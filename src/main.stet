@@ -11,13 +11,15 @@ import server/http
 import server/members
 import server/private_rows
 import server/saved_state
+import ./access
 import ./accounts
 import ./puzzles
 import ./roles { Role }
 import ./state { database }
 import ./team
 
-claim never uses private_rows.read_as
+// Stored rows are only read through access.stet, whose claims say what each caller gets.
+claim never uses private_rows.read_as except [access.open]
 
 fn add_routes(edit router: http.Router<Text>) {
   accounts.add_routes(edit router)

@@ -1,4 +1,6 @@
 // These tests run the real server on a simulated network, disk and clock.
+import server/access_test { Customer }
+import server/request_search
 import server/scenarios { anonymous, day, kill, start, wait }
 import ./clients { admit, log_in, set_role, post_puzzle, puzzle_body, server_settings, sign_up }
 import ./sudoku/samples { givens, solution }
@@ -89,4 +91,63 @@ test "a flawed puzzle is refused" {
       expect reply.status() == 422 and reply.text_at("error") == code
     }
   })
+}
+
+test "teammates see the puzzles, newest first, and only coaches see the solutions" {
+  with_server(() => {
+    head = log_in("head")
+    (ann, outsider) = (admit(head, "ann"), sign_up("zed"))
+    id = post_puzzle(head, "Older").text_at("id")
+    _ = post_puzzle(head, "Newer")
+    expect ann.get("/puzzles").text_at("puzzles.0.title") == "Newer"
+    for path in ["/puzzles", "/puzzles/{id}"] {
+      expect ann.get(path).contains(givens) and not ann.get(path).contains(solution)
+      expect head.get(path).contains(solution)
+      expect outsider.get(path).status() == 403
+    }
+  })
+}
+
+test "a coach removes a puzzle" {
+  with_server(() => {
+    head = log_in("head")
+    path = "/puzzles/{post_puzzle(head).text_at("id")}"
+    expect admit(head, "ann").delete(path).status() == 403
+    expect head.delete(path).status() == 204
+    expect head.get(path).status() == 404 and head.delete(path).status() == 404
+  })
+}
+
+// Every route
+
+// The next two tests find each route by themselves, and learn from this how to make it work.
+fn set_up_team(name: Str) -> Customer {
+  head = log_in("head")
+  (coach, solver) = (admit(head, "{name}-coach", "coach"), admit(head, name))
+  (outsider, dismissed) = (sign_up("{name}-outsider"), admit(head, "{name}-dismissed"))
+  _ = post_puzzle(coach, "Puzzle of {name}")
+  expect set_role(coach, dismissed, "outsider").status() == 200
+
+  team_routes = "/* except /me /join /login /logout /healthz"
+  Customer {
+    people: [admit(head, "{name}-head", "head_coach"), coach, solver],
+    refused: [
+      (outsider, team_routes),
+      (dismissed, team_routes),
+      (solver, "/members/*"),
+      (solver, "POST /puzzles"),
+      (solver, "DELETE /puzzles/:id"),
+    ],
+  }
+}
+
+// A server has one team, so its routes are shared and it's the roles that are tested.
+test "each route refuses those who don't have its role" {
+  set_time_limit(5m)
+  access_test.run(with_server, set_up_team, [:shared("/*")])
+}
+
+test "no sequence of requests breaks a rule or causes a panic" (seed: request_search.Seed) {
+  set_time_limit(5m)
+  request_search.run(with_server, seed, set_up_team)
 }

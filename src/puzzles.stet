@@ -4,15 +4,33 @@ import json { Json }
 import server/http { Created, Reply, Request, Response }
 import server/private_rows { Private }
 import server/verbs { Verbs }
-import ./access { Coach }
+import ./access { Coach, Teammate, VisiblePuzzle }
+import ./paging { PageQuery }
 import ./state { database, PostedPuzzle, Title }
 import ./sudoku/cells { Digits }
 import ./sudoku/puzzle { Flaw, Puzzle }
 
-pub fn add_routes(edit router: http.Router<Text>) { router.write("POST /puzzles", post) }
+pub fn add_routes(edit router: http.Router<Text>) {
+  router.write("POST /puzzles", post)
+  router.read("GET /puzzles", list)
+  router.read("GET /puzzles/:id", show)
+  router.write("DELETE /puzzles/:id", delete)
+}
+
+data PuzzleResponse is Json {
+  id: Text,
+  title: Text,
+  givens: Digits,
+  solution: Digits? = none,
+  posted_at: Moment,
+}
+
+fn describe(id: Str, visible: VisiblePuzzle) -> PuzzleResponse {
+  VisiblePuzzle { title, givens, solution, posted_at } = visible
+  PuzzleResponse { id, title, givens, solution, posted_at }
+}
 
 data NewPuzzle is Json { title: Title, givens: Digits, solution: Digits }
-data PuzzleResponse is Json { id: Text, title: Text, givens: Digits, posted_at: Moment }
 
 fn post(coach: Coach, request: Request, new: NewPuzzle) -> Response {
   puzzle = Puzzle(new.givens, new.solution) catch flaw { fail refusal(flaw) }
@@ -33,4 +51,30 @@ fn refusal(flaw: Flaw) -> error.Error {
     }
     :given_differs => error.new(422, "A given differs from the solution.", code: "bad_givens")
   }
+}
+
+data PuzzlesResponse { puzzles: List<PuzzleResponse>, next: Text? }
+PuzzlesResponse is Json { writes_null = true }
+
+// Ids rise with time, so the newest puzzle comes first.
+fn list(reader: Teammate, request: Request, query: PageQuery) -> PuzzlesResponse {
+  database.read(request, state => {
+    page = state.puzzles.all().reversed().page(query.from, query.limit, (id, stored) => {
+      describe(id, access.read_puzzle(reader, stored))
+    })
+
+    PuzzlesResponse { puzzles: page.items, next: page.next }
+  })
+}
+
+fn show(reader: Teammate, id: Str) -> PuzzleResponse {
+  describe(id, access.puzzle_for(database.state(), reader, id))
+}
+
+fn delete(coach: Coach, request: Request, id: Str) -> Response {
+  database.write(request, coach, (state, _) => {
+    if not state.puzzles.has(id) { fail error.not_found() }
+    state.puzzles.remove(id)
+    http.empty(204)
+  })
 }

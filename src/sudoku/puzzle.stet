@@ -1,4 +1,5 @@
 // A puzzle and its solution.
+import arrays
 import server/store
 import ./cells { are_peers, Cell, Digit, Digits }
 
@@ -42,4 +43,8 @@ pub fn Puzzle.new(givens: Digits, solved: Digits) -> Puzzle {
   }
 
   Puzzle { givens, solution }
+}
+
+pub fn Puzzle.solved(self) -> Digits {
+  Digits { cells: arrays.map(@solution, digit => some(digit)) }
 }
