@@ -86,6 +86,7 @@ test "a flawed puzzle is refused" {
       (givens, givens, "bad_solution"),
       (givens, "1".repeat(81), "bad_solution"),
       ("1" + givens[1..], solution, "bad_givens"),
+      (".".repeat(72) + givens[72..], solution, "many_solutions"),
     ] {
       reply = head.post("/puzzles", puzzle_body("A", bad_givens, bad_solution))
       expect reply.status() == 422 and reply.text_at("error") == code

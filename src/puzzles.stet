@@ -9,6 +9,7 @@ import ./paging { PageQuery }
 import ./state { database, PostedPuzzle, Title }
 import ./sudoku/cells { Digits }
 import ./sudoku/puzzle { Flaw, Puzzle }
+import ./sudoku/uniqueness
 
 pub fn add_routes(edit router: http.Router<Text>) {
   router.write("POST /puzzles", post)
@@ -34,6 +35,10 @@ data NewPuzzle is Json { title: Title, givens: Digits, solution: Digits }
 
 fn post(coach: Coach, request: Request, new: NewPuzzle) -> Response {
   puzzle = Puzzle(new.givens, new.solution) catch flaw { fail refusal(flaw) }
+  if not request.compute(() => uniqueness.has_one_solution(puzzle)) {
+    fail error.new(422, "The givens have more than one solution.", code: "many_solutions")
+  }
+
   database.write(request, coach, (state, tx) => {
     id = tx.new_id()
     posted = PostedPuzzle { title: new.title, puzzle, posted_at: tx.now }
