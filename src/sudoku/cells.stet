@@ -15,6 +15,22 @@ pub fn are_peers(a: Cell, b: Cell) -> Bool {
   a != b and (row_of(a) == row_of(b) or column_of(a) == column_of(b) or box_of(a) == box_of(b))
 }
 
+// A cell as solvers write it, from "r1c1" at the top left to "r9c9".
+pub data CellName { cell: Cell }
+
+pub CellName is Shown {
+  fn text(self) -> Text { "r{row_of(@cell) + 1}c{column_of(@cell) + 1}" }
+}
+
+pub CellName is FromText {
+  misfit = "must be a cell from r1c1 to r9c9"
+
+  fn read(text: Str) -> CellName? {
+    ['r', row, 'c', column] = text.bytes else return none
+    CellName { cell: (try parse_digit(row) - 1) * 9 + (try parse_digit(column) - 1) }
+  }
+}
+
 // A digit or a gap for each cell. As text, it's 81 characters, with "." or "0" for a gap.
 pub data Digits { cells: [Digit?; 81] }
 

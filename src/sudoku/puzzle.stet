@@ -2,6 +2,7 @@
 import arrays
 import server/store
 import ./cells { are_peers, Cell, Digit, Digits }
+import ./facts { Fact }
 
 pub type Puzzle { pub readonly givens: Digits, pub readonly solution: [Digit; 81] }
   // No row, column or box of the solution repeats a digit, so each has every digit once.
@@ -47,4 +48,11 @@ pub fn Puzzle.new(givens: Digits, solved: Digits) -> Puzzle {
 
 pub fn Puzzle.solved(self) -> Digits {
   Digits { cells: arrays.map(@solution, digit => some(digit)) }
+}
+
+pub fn Puzzle.is_true(self, fact: Fact) -> Bool {
+  match fact.kind {
+    :placed => @solution[fact.cell] == fact.digit
+    :ruled_out => @solution[fact.cell] != fact.digit
+  }
 }

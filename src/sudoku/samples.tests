@@ -12,7 +12,9 @@
 //     . . . | 4 1 9 | . . 5      2 8 7 | 4 1 9 | 6 3 5
 //     . . . | . 8 . | . 7 9      3 4 5 | 2 8 6 | 1 7 9
 import ./cells { Digits }
+import ./facts { Fact }
 import ./puzzle { Puzzle }
+import ./tip { Tip }
 
 pub const givens =
   "53..7....6..195....98....6.8...6...34..8.3..17...2...6.6....28....419..5....8..79"
@@ -24,4 +26,14 @@ pub fn digits(text: Str) -> Digits { Digits.read(text) else panic("these aren't 
 
 pub fn sample_puzzle() -> Puzzle {
   Puzzle(digits(givens), digits(solution)) catch _ { panic("the sample is flawed") }
+}
+
+pub fn parse_fact(text: Str) -> Fact { Fact.read(text) else panic("this isn't a fact") }
+
+// The premises are separated by spaces.
+pub fn make_tip(premises: Str, conclusion: Str) -> Tip {
+  Tip {
+    premises: premises.words().map(word => parse_fact(word)),
+    conclusion: parse_fact(conclusion),
+  }
 }
