@@ -5,8 +5,9 @@ import server/http
 import server/private_rows { Private }
 import server/verbs
 import ./roles { Role }
-import ./state { PostedPuzzle, State }
+import ./state { PostedPuzzle, PostedTip, State }
 import ./sudoku/cells { Digits }
+import ./sudoku/tip { Tip }
 
 // A solver, or anyone who ranks above one.
 pub type Teammate = verbs.HasRole<Text, 1>
@@ -36,4 +37,21 @@ pub fn read_puzzle(reader: Teammate, stored: Private<PostedPuzzle>) -> VisiblePu
 
 pub fn puzzle_for(state: State, reader: Teammate, id: Str) -> VisiblePuzzle {
   read_puzzle(reader, error.found(state.puzzles.get(id)))
+}
+
+pub fn agrees_with_solution(state: State, puzzle_id: Str, tip: Tip) -> Bool {
+  tip.agrees_with(open(error.found(state.puzzles.get(puzzle_id))).puzzle)
+}
+
+// A tip's author and the coaches may read it at any time, and remove it.
+pub fn manages_tip(teammate: Teammate, stored: Private<PostedTip>) -> Bool {
+  stored.owner == teammate.caller.id or is_coach(teammate)
+}
+
+pub fn read_tip(reader: Teammate, stored: Private<PostedTip>) -> PostedTip? {
+  claim if result is not none {
+    stored.owner == reader.caller.id or reader.caller.role >= Role.coach.rank
+  }
+
+  if manages_tip(reader, stored) { open(stored) } else { none }
 }

@@ -37,3 +37,21 @@ pub fn puzzle_body(title: Str, puzzle_givens: Str, puzzle_solution: Str) -> Text
 pub fn post_puzzle(coach: TestClient, title: Str = "Warm-up") -> Reply {
   coach.post("/puzzles", puzzle_body(title, givens, solution))
 }
+
+// Posts the sample puzzle, and returns its path.
+pub fn new_puzzle(coach: TestClient) -> Text { "/puzzles/{post_puzzle(coach).text_at("id")}" }
+
+// The premises are separated by spaces.
+pub fn post_tip(
+  author: TestClient,
+  puzzle: Str,
+  premises: Str,
+  conclusion: Str,
+  text: Str = "",
+) -> Reply {
+  body = json.object()
+    .put("premises", premises.words().map(word => Text(word)))
+    .put("conclusion", conclusion)
+    .put("text", text)
+  author.post("{puzzle}/tips", body.finish())
+}

@@ -17,14 +17,16 @@ import ./puzzles
 import ./roles { Role }
 import ./state { database }
 import ./team
+import ./tips
 
-// Stored rows are only read through access.stet, whose claims say what each caller gets.
-claim never uses private_rows.read_as except [access.open]
+// Stored rows are only read by the rules, and through access.stet, which decides who gets what.
+claim never uses private_rows.read_as except [access.open, state.State.rules]
 
 fn add_routes(edit router: http.Router<Text>) {
   accounts.add_routes(edit router)
   team.add_routes(edit router)
   puzzles.add_routes(edit router)
+  tips.add_routes(edit router)
   router.health("/healthz", () => true)
 }
 

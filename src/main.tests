@@ -2,7 +2,9 @@
 import server/access_test { Customer }
 import server/request_search
 import server/scenarios { anonymous, day, kill, start, wait }
-import ./clients { admit, log_in, set_role, post_puzzle, puzzle_body, server_settings, sign_up }
+import ./clients {
+  admit, new_puzzle, post_tip, log_in, set_role, post_puzzle, puzzle_body, server_settings, sign_up,
+}
 import ./sudoku/samples { givens, solution }
 
 with scenarios
@@ -112,10 +114,55 @@ test "teammates see the puzzles, newest first, and only coaches see the solution
 test "a coach removes a puzzle" {
   with_server(() => {
     head = log_in("head")
-    path = "/puzzles/{post_puzzle(head).text_at("id")}"
+    path = new_puzzle(head)
+    expect post_tip(head, path, "", "r1c3=4").status() == 201
     expect admit(head, "ann").delete(path).status() == 403
     expect head.delete(path).status() == 204
     expect head.get(path).status() == 404 and head.delete(path).status() == 404
+  })
+}
+
+// Tips
+
+test "a tip that contradicts the solution is refused" {
+  with_server(() => {
+    head = log_in("head")
+    (ann, puzzle) = (admit(head, "ann"), new_puzzle(head))
+    for (premises, conclusion) in [("", "r1c3=2"), ("", "r1c3<>4"), ("r1c4=2", "r1c3=4")] {
+      reply = post_tip(ann, puzzle, premises, conclusion)
+      expect reply.status() == 422 and reply.text_at("error") == "contradicts_solution"
+    }
+
+    expect post_tip(ann, puzzle, "r1c1=5", "r1c3").status() == 400
+    expect post_tip(ann, "/puzzles/none", "r1c1=5", "r1c3=4").status() == 404
+    expect head.get("{puzzle}/tips").int_at("tips.size") == 0
+  })
+}
+
+test "only its author and the coaches can list or remove a tip" {
+  with_server(() => {
+    head = log_in("head")
+    (ann, bo, puzzle) = (admit(head, "ann"), admit(head, "bo"), new_puzzle(head))
+    [first, second] = ["r1c3=4", "r1c3<>2"].map(conclusion => {
+      "{puzzle}/tips/{post_tip(ann, puzzle, "r1c1=5", conclusion).text_at("id")}"
+    }) else panic("there are two")
+
+    expect [ann, bo, head].map(reader => reader.get("{puzzle}/tips").int_at("tips.size"))
+      == [2, 0, 2]
+    expect bo.delete(first).status() == 403
+    expect ann.delete(first).status() == 204 and head.delete(second).status() == 204
+    expect head.get("{puzzle}/tips").int_at("tips.size") == 0
+  })
+}
+
+test "a tip outlasts its author's account, without their name" {
+  with_server(() => {
+    head = log_in("head")
+    (ann, puzzle) = (admit(head, "ann"), new_puzzle(head))
+    expect post_tip(ann, puzzle, "", "r1c3=4").text_at("author") == "ann"
+    expect ann.delete("/me").status() == 204
+    wait(1m)
+    expect head.get("{puzzle}/tips").json_at("tips.0.author") == "null"
   })
 }
 
@@ -126,7 +173,8 @@ fn set_up_team(name: Str) -> Customer {
   head = log_in("head")
   (coach, solver) = (admit(head, "{name}-coach", "coach"), admit(head, name))
   (outsider, dismissed) = (sign_up("{name}-outsider"), admit(head, "{name}-dismissed"))
-  _ = post_puzzle(coach, "Puzzle of {name}")
+  puzzle = "/puzzles/{post_puzzle(coach, "Puzzle of {name}").text_at("id")}"
+  _ = post_tip(solver, puzzle, "r1c1=5", "r1c3=4", "Tip of {name}")
   expect set_role(coach, dismissed, "outsider").status() == 200
 
   team_routes = "/* except /me /join /login /logout /healthz"

@@ -79,7 +79,7 @@ fn show(reader: Teammate, id: Str) -> PuzzleResponse {
 fn delete(coach: Coach, request: Request, id: Str) -> Response {
   database.write(request, coach, (state, _) => {
     if not state.puzzles.has(id) { fail error.not_found() }
-    state.puzzles.remove(id)
+    state.remove_puzzle(id)
     http.empty(204)
   })
 }

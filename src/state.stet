@@ -5,26 +5,48 @@ import server/saved_state { Tx }
 import server/store
 import ./roles { Role }
 import ./sudoku/puzzle { Puzzle }
+import ./sudoku/tip { Tip }
 
-pub const max_puzzles = 5_000
+const max_puzzles = 5_000
+const max_tips_per_puzzle = 5_000
+const max_tips_per_puzzle_and_author = 1_000
 
 pub type Title = Text where 1 <= it.char_count() <= 200
+pub type Explanation = Text where it.char_count() <= 2_000
 
 pub data PostedPuzzle { title: Title, puzzle: Puzzle, posted_at: Moment }
+pub data PostedTip { tip: Tip, text: Explanation, posted_at: Moment }
+
+pub data TipIndexes { puzzle_and_author: store.Index<(Text, Text)> }
+
+pub TipIndexes is store.Indexes<(Text, Text), Private<PostedTip>> {
+  fn add_keys(edit self, key: (Text, Text), stored: Private<PostedTip>) {
+    @puzzle_and_author.add((key.0, stored.owner))
+  }
+}
 
 // A `Private` row can only be read through access.stet.
 pub type State {
   // By id. Each row's owner is the coach who posted it.
   pub puzzles: store.Table<Text, Private<PostedPuzzle>> = store.Table(),
+
+  // By puzzle and id. Each row's owner is its author.
+  pub tips: store.Table<(Text, Text), Private<PostedTip>, store.InMemory, TipIndexes> =
+    store.Table(),
 }
 
 pub State is store.Tables
 
 pub const database = saved_state.Database<State>.new()
 
-// Runs as a member who has deleted their account. Their puzzles stay with the team.
+pub fn State.remove_puzzle(edit self, id: Str) {
+  @puzzles.remove(id)
+  _ = @tips.remove_range(:under(id))
+}
+
+// Runs as a member who has deleted their account. Their puzzles and tips stay with the team.
 pub fn State.remove_member(edit self, edit _tx: Tx, _member_id: Str) {
-  State { puzzles: _ } = self  // A new table won't compile until it's listed here.
+  State { puzzles: _, tips: _ } = self  // A new table won't compile until it's listed here.
 }
 
 pub State is saved_state.Stored {
@@ -32,7 +54,7 @@ pub State is saved_state.Stored {
 
   // This runs after every change, whichever route made it. If a rule is broken, nothing is saved.
   fn rules(before: State, after: State, edit tx: Tx) {
-    State { puzzles } = after  // A new table won't compile until it's listed here.
+    State { puzzles, tips } = after  // A new table won't compile until it's listed here.
     is_coach = tx.role >= Role.coach.rank
 
     by_coach = puzzles.all_changes(before.puzzles, (_, _, _) => is_coach)
@@ -47,5 +69,42 @@ pub State is saved_state.Stored {
       puzzles.size() <= max_puzzles,
       message: "The team has too many puzzles.",
     )
+
+    are_true = tips.all_changes(before.tips, ((puzzle_id, _), _, now) => {
+      stored_tip = now else return true
+      stored_puzzle = puzzles.get(puzzle_id) else return false
+      posted_tip = stored_tip.read(private_rows.read_as(stored_tip.owner)) else return false
+      posted = stored_puzzle.read(private_rows.read_as(stored_puzzle.owner)) else return false
+      posted_tip.tip.agrees_with(posted.puzzle)
+    })
+
+    kept_are_true = tx.keeps_rule("a tip agrees with its puzzle's solution", are_true)
+    proved require kept_are_true
+
+    by_author = tips.all_changes(before.tips, (_, was, now) => match (was, now) {
+      (none, some(added)) => added.owner == tx.user_id
+      (some(removed), none) => removed.owner == tx.user_id or is_coach
+      else => false
+    })
+
+    tx.guard_rule("a tip is posted by its author, and only removed by them or a coach", by_author)
+
+    tips_fit = tips.all_changes(before.tips, ((puzzle_id, _), _, _) => {
+      tips.count_under(puzzle_id) <= max_tips_per_puzzle
+        and tips.count_by(it => it.puzzle_and_author, (puzzle_id, tx.user_id))
+          <= max_tips_per_puzzle_and_author
+    })
+
+    tx.guard_rule(
+      "a puzzle has at most 5,000 tips, and 1,000 by one author",
+      tips_fit,
+      message: "This puzzle has too many tips, or too many of yours.",
+    )
+
+    nothing_left = puzzles.all_changes(before.puzzles, (id, _, now) => {
+      now is not none or tips.count_under(id) == 0
+    })
+
+    tx.guard_rule("a removed puzzle leaves nothing behind", nothing_left)
   }
 }

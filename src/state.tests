@@ -1,21 +1,29 @@
 // These tests break each rule in `State.rules` on purpose. The routes never do, so nothing else
 // would notice if a rule were weakened or removed.
-import ./sudoku/samples { sample_puzzle }
+import ./sudoku/samples { make_tip, sample_puzzle }
 
 fn posted_puzzle(title: Title) -> Private<PostedPuzzle> {
   Private("cy", PostedPuzzle { title, puzzle: sample_puzzle(), posted_at: Moment.epoch() })
 }
 
-// The coach Cy has posted the puzzle "p".
+fn posted_tip(author: Str, conclusion: Str = "r1c3=4") -> Private<PostedTip> {
+  Private(author, PostedTip { tip: make_tip("", conclusion), text: "", posted_at: Moment.epoch() })
+}
+
+// The coach Cy has posted the puzzle "p", and Ann has posted the tip "t" for it.
 fn sample_state() -> State {
   var state = State {}
   state.puzzles.put("p", posted_puzzle("Warm-up"))
+  state.tips.put(("p", "t"), posted_tip("ann"))
   state
 }
 
 // Returns whether the rules let this member make this edit to the sample state.
 fn is_allowed(user_id: Str, role: Role, make_edit: fn(edit State)) -> Bool {
-  before = sample_state()
+  is_allowed_in(sample_state(), user_id, role, make_edit)
+}
+
+fn is_allowed_in(before: State, user_id: Str, role: Role, make_edit: fn(edit State)) -> Bool {
   var after = copy before, tx = saved_state.fake_tx(user_id, Moment.epoch(), role.rank)
   make_edit(edit after)
   saved_state.run_rules(before, after, edit tx)
@@ -26,7 +34,7 @@ test "only a coach posts or removes a puzzle" {
   role = each(Role.all)
   is_coach = role is :coach | :head_coach
   expect is_allowed("cy", role, state => state.puzzles.put("q", posted_puzzle("New"))) == is_coach
-  expect is_allowed("cy", role, state => state.puzzles.remove("p")) == is_coach
+  expect is_allowed("cy", role, state => state.remove_puzzle("p")) == is_coach
 }
 
 test "a puzzle is never edited" {
@@ -37,4 +45,37 @@ test "there are at most 5,000 puzzles" {
   (row, total) = (posted_puzzle("New"), each(5_000, 5_001))
   expect is_allowed("cy", :coach, state => for i in 1..total { state.puzzles.put("{i}", row) })
     == (total == 5_000)
+}
+
+test "a tip agrees with its puzzle's solution" {
+  expect is_allowed("bo", :solver, state => state.tips.put(("p", "u"), posted_tip("bo")))
+  expect not is_allowed("bo", :solver, state => state.tips.put(("q", "u"), posted_tip("bo")))
+  false_tip = posted_tip("bo", "r1c3=2")
+  expect not is_allowed("bo", :solver, state => state.tips.put(("p", "u"), false_tip))
+}
+
+test "a tip is posted by its author, and only removed by them or a coach" {
+  expect not is_allowed("cy", :coach, state => state.tips.put(("p", "u"), posted_tip("ann")))
+  expect not is_allowed("bo", :solver, state => state.tips.put(("p", "t"), posted_tip("bo")))
+  expect not is_allowed("bo", :solver, state => state.tips.remove(("p", "t")))
+  expect is_allowed("ann", :solver, state => state.tips.remove(("p", "t")))
+  expect is_allowed("cy", :coach, state => state.tips.remove(("p", "t")))
+}
+
+fn add_tips(edit state: State, author: Str, count: Int) {
+  for i in 0..count { state.tips.put(("p", "{author}{i}"), posted_tip(author)) }
+}
+
+test "a puzzle has at most 5,000 tips, and 1,000 by one author" {
+  expect is_allowed("bo", :solver, state => add_tips(edit state, "bo", 1_000))
+  expect not is_allowed("bo", :solver, state => add_tips(edit state, "bo", 1_001))
+
+  var crowded = sample_state()
+  add_tips(edit crowded, "others", 4_998)
+  expect is_allowed_in(crowded, "bo", :solver, state => add_tips(edit state, "bo", 1))
+  expect not is_allowed_in(crowded, "bo", :solver, state => add_tips(edit state, "bo", 2))
+}
+
+test "a removed puzzle leaves nothing behind" {
+  expect not is_allowed("cy", :coach, state => state.puzzles.remove("p"))
 }

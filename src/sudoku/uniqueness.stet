@@ -16,6 +16,7 @@ fn leads_to_other_solution(puzzle: Puzzle, digits: Digits) -> Bool {
   for choice in choices.sorted_by(choice => choice.digit != puzzle.solution[choice.cell]) {
     var next = copy digits
     next.cells[choice.cell] = choice.digit
+
     // allow(may-not-terminate): each call fills in one more of the 81 cells.
     if leads_to_other_solution(puzzle, next) { return true }
   }

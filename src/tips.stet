@@ -1,0 +1,77 @@
+// The routes for posting, listing and removing tips.
+import error
+import json { Json }
+import server/http { Created, Reply, Request, Response }
+import server/members { Members }
+import server/private_rows { Private }
+import server/verbs { Verbs }
+import ./access { Teammate }
+import ./paging { PageQuery }
+import ./state { database, Explanation, PostedTip }
+import ./sudoku/facts { Fact }
+import ./sudoku/tip { Premises, Tip }
+
+pub fn add_routes(edit router: http.Router<Text>) {
+  router.write("POST /puzzles/:id/tips", post)
+  router.read("GET /puzzles/:id/tips", list)
+  router.write("DELETE /puzzles/:id/tips/:tip_id", delete)
+}
+
+// `author` is a name, or none once they've deleted their account.
+pub data TipResponse {
+  id: Text,
+  author: Text?,
+  premises: List<Fact>,
+  conclusion: Fact,
+  text: Text,
+  posted_at: Moment,
+}
+
+pub TipResponse is Json { writes_null = true }
+
+pub fn describe(people: Members, id: Str, author_id: Str, posted: PostedTip) -> TipResponse {
+  PostedTip { tip: Tip { premises, conclusion }, text, posted_at } = posted
+  TipResponse { id, author: people.get(author_id)?.name, premises, conclusion, text, posted_at }
+}
+
+data NewTip is Json { premises: Premises, conclusion: Fact, text: Explanation = "" }
+
+fn post(author: Teammate, request: Request, id: Str, new: NewTip) -> Response {
+  database.write(request, author.caller, (state, tx) => {
+    tip = Tip { premises: new.premises, conclusion: new.conclusion }
+
+    // Saying which fact is false would give away more of the solution.
+    if not access.agrees_with_solution(state, id, tip) {
+      fail error.new(422, "The tip contradicts the solution.", code: "contradicts_solution")
+    }
+
+    tip_id = tx.new_id()
+    posted = PostedTip { tip, text: new.text, posted_at: tx.now }
+    state.tips.insert((id, tip_id), Private(tx.user_id, posted))
+    Created(describe(tx.members, tip_id, tx.user_id, posted)).respond()
+  })
+}
+
+data TipsResponse { tips: List<TipResponse>, next: Text? }
+TipsResponse is Json { writes_null = true }
+
+fn list(reader: Teammate, request: Request, id: Str, query: PageQuery) -> TipsResponse {
+  people = database.members()
+  database.read(request, state => {
+    if not state.puzzles.has(id) { fail error.not_found() }
+    page = state.tips.all().under(id).page(query.from, query.limit, ((_, tip_id), stored) => {
+      describe(people, tip_id, stored.owner, try access.read_tip(reader, stored))
+    })
+
+    TipsResponse { tips: page.items, next: page.next }
+  })
+}
+
+fn delete(teammate: Teammate, request: Request, id: Str, tip_id: Str) -> Response {
+  database.write(request, teammate.caller, (state, _) => {
+    stored = error.found(state.tips.get((id, tip_id)))
+    if not access.manages_tip(teammate, stored) { fail error.forbidden() }
+    state.tips.remove((id, tip_id))
+    http.empty(204)
+  })
+}
