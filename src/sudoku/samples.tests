@@ -11,8 +11,9 @@
 //     . 6 . | . . . | 2 8 .      9 6 1 | 5 3 7 | 2 8 4
 //     . . . | 4 1 9 | . . 5      2 8 7 | 4 1 9 | 6 3 5
 //     . . . | . 8 . | . 7 9      3 4 5 | 2 8 6 | 1 7 9
-import ./cells { Digits }
+import ./cells { CellName, Digit, Digits }
 import ./facts { Fact }
+import ./grid { Grid }
 import ./puzzle { Puzzle }
 import ./tip { Tip }
 
@@ -36,4 +37,16 @@ pub fn make_tip(premises: Str, conclusion: Str) -> Tip {
     premises: premises.words().map(word => parse_fact(word)),
     conclusion: parse_fact(conclusion),
   }
+}
+
+// The sample's givens, with entries such as "r1c3=4" for a digit and "r1c4:26" for marks.
+pub fn make_grid(entries: Str) -> Grid {
+  var grid = Grid.of_givens(digits(givens))
+  for entry in entries.words() {
+    name = CellName.read(entry[..4]) else panic("this isn't a cell")
+    marks = entry.bytes[5..].map(byte => Digit(byte - '0'))
+    grid.squares[name.cell] = if entry[4] == '=' { :filled(marks[0]) } else { :penciled(marks) }
+  }
+
+  grid
 }
