@@ -7,6 +7,8 @@ import server/verbs
 import ./roles { Role }
 import ./state { PostedPuzzle, PostedTip, State }
 import ./sudoku/cells { Digits }
+import ./sudoku/grid { Grid, Status }
+import ./sudoku/puzzle { Puzzle }
 import ./sudoku/tip { Tip }
 
 // A solver, or anyone who ranks above one.
@@ -39,8 +41,10 @@ pub fn puzzle_for(state: State, reader: Teammate, id: Str) -> VisiblePuzzle {
   read_puzzle(reader, error.found(state.puzzles.get(id)))
 }
 
+fn find_puzzle(state: State, id: Str) -> Puzzle { open(error.found(state.puzzles.get(id))).puzzle }
+
 pub fn agrees_with_solution(state: State, puzzle_id: Str, tip: Tip) -> Bool {
-  tip.agrees_with(open(error.found(state.puzzles.get(puzzle_id))).puzzle)
+  tip.agrees_with(find_puzzle(state, puzzle_id))
 }
 
 // A tip's author and the coaches may read it at any time, and remove it.
@@ -54,4 +58,15 @@ pub fn read_tip(reader: Teammate, stored: Private<PostedTip>) -> PostedTip? {
   }
 
   if manages_tip(reader, stored) { open(stored) } else { none }
+}
+
+// Someone who hasn't uploaded a grid has just the givens.
+pub fn own_grid(state: State, reader: Teammate, puzzle_id: Str) -> (Grid, Status) {
+  puzzle = find_puzzle(state, puzzle_id)
+  grid = match state.grids.get((puzzle_id, reader.caller.id)) {
+    some(stored) => open(stored)
+    none => Grid.of_givens(puzzle.givens)
+  }
+
+  (grid, grid.status(puzzle))
 }

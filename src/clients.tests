@@ -1,7 +1,7 @@
 // Helpers for the tests that run the real server on a simulated network, disk and clock.
 import json
 import server/scenarios { Reply, TestClient, anonymous, as_user }
-import ./sudoku/samples { givens, solution }
+import ./sudoku/samples { givens, make_grid, solution }
 
 pub const server_settings: List<Text> = ["COACH_NAME=head", "COACH_PASSWORD=head password"]
 
@@ -54,4 +54,11 @@ pub fn post_tip(
     .put("conclusion", conclusion)
     .put("text", text)
   author.post("{puzzle}/tips", body.finish())
+}
+
+// The entries are as for `make_grid`.
+pub fn upload(solver: TestClient, puzzle: Str, entries: Str) -> Reply {
+  grid = make_grid(entries)
+  body = json.object().put("digits", "{grid.digits()}").put("candidates", grid.candidates())
+  solver.put("{puzzle}/grid", body.finish())
 }

@@ -13,6 +13,7 @@ import server/private_rows
 import server/saved_state
 import ./access
 import ./accounts
+import ./grids
 import ./puzzles
 import ./roles { Role }
 import ./state { database }
@@ -27,6 +28,7 @@ fn add_routes(edit router: http.Router<Text>) {
   team.add_routes(edit router)
   puzzles.add_routes(edit router)
   tips.add_routes(edit router)
+  grids.add_routes(edit router)
   router.health("/healthz", () => true)
 }
 

@@ -1,9 +1,11 @@
 // These tests run the real server on a simulated network, disk and clock.
+import json
 import server/access_test { Customer }
 import server/request_search
 import server/scenarios { anonymous, day, kill, start, wait }
 import ./clients {
-  admit, new_puzzle, post_tip, log_in, set_role, post_puzzle, puzzle_body, server_settings, sign_up,
+  admit, upload, new_puzzle, post_tip, log_in, set_role, post_puzzle, puzzle_body, server_settings,
+  sign_up,
 }
 import ./sudoku/samples { givens, solution }
 
@@ -116,6 +118,7 @@ test "a coach removes a puzzle" {
     head = log_in("head")
     path = new_puzzle(head)
     expect post_tip(head, path, "", "r1c3=4").status() == 201
+    expect upload(head, path, "r1c3=4").status() == 200
     expect admit(head, "ann").delete(path).status() == 403
     expect head.delete(path).status() == 204
     expect head.get(path).status() == 404 and head.delete(path).status() == 404
@@ -166,6 +169,43 @@ test "a tip outlasts its author's account, without their name" {
   })
 }
 
+// Grids
+
+test "each teammate has their own grid, which starts as the givens" {
+  with_server(() => {
+    head = log_in("head")
+    (ann, bo, puzzle) = (admit(head, "ann"), admit(head, "bo"), new_puzzle(head))
+    expect upload(ann, puzzle, "r1c3=4 r1c4:26").text_at("status") == "in_progress"
+    saved = ann.get("{puzzle}/grid")
+    expect saved.text_at("digits") == "534" + givens[3..]
+    expect saved.json_at("candidates") == `{"r1c4":[2,6]}`
+    expect bo.get("{puzzle}/grid").text_at("digits") == givens
+    expect upload(ann, "/puzzles/none", "").status() == 404
+  })
+}
+
+test "an upload's reply says whether it has a mistake or is solved" {
+  with_server(() => {
+    head = log_in("head")
+    puzzle = new_puzzle(head)
+    expect upload(head, puzzle, "r1c3=2").text_at("status") == "mistake"
+    expect upload(head, puzzle, "r1c3:12").text_at("status") == "mistake"
+    solved = head.put("{puzzle}/grid", json.object().put("digits", solution).finish())
+    expect solved.text_at("status") == "solved"
+  })
+}
+
+test "a malformed grid is refused" {
+  with_server(() => {
+    head = log_in("head")
+    puzzle = new_puzzle(head)
+    for marks in [`{"r0c1":[1]}`, `{"r1c3":[0]}`, `{"r1c3":[10]}`, `{"r1c3":"12"}`] {
+      body = "\{\"digits\":\"{givens}\",\"candidates\":{marks}}"
+      expect head.put("{puzzle}/grid", body).status() == 400
+    }
+  })
+}
+
 // Every route
 
 // The next two tests find each route by themselves, and learn from this how to make it work.
@@ -175,6 +215,7 @@ fn set_up_team(name: Str) -> Customer {
   (outsider, dismissed) = (sign_up("{name}-outsider"), admit(head, "{name}-dismissed"))
   puzzle = "/puzzles/{post_puzzle(coach, "Puzzle of {name}").text_at("id")}"
   _ = post_tip(solver, puzzle, "r1c1=5", "r1c3=4", "Tip of {name}")
+  _ = upload(solver, puzzle, "r1c4=6 r1c3:124 r1c6:248")
   expect set_role(coach, dismissed, "outsider").status() == 200
 
   team_routes = "/* except /me /join /login /logout /healthz"

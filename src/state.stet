@@ -4,6 +4,7 @@ import server/private_rows { Private }
 import server/saved_state { Tx }
 import server/store
 import ./roles { Role }
+import ./sudoku/grid { Grid }
 import ./sudoku/puzzle { Puzzle }
 import ./sudoku/tip { Tip }
 
@@ -25,6 +26,12 @@ pub TipIndexes is store.Indexes<(Text, Text), Private<PostedTip>> {
   }
 }
 
+pub data GridIndexes { member: store.Index<Text> }
+
+pub GridIndexes is store.Indexes<(Text, Text), Private<Grid>> {
+  fn add_keys(edit self, key: (Text, Text), _stored: Private<Grid>) { @member.add(key.1) }
+}
+
 // A `Private` row can only be read through access.stet.
 pub type State {
   // By id. Each row's owner is the coach who posted it.
@@ -33,6 +40,9 @@ pub type State {
   // By puzzle and id. Each row's owner is its author.
   pub tips: store.Table<(Text, Text), Private<PostedTip>, store.InMemory, TipIndexes> =
     store.Table(),
+
+  // By puzzle and member. Only the latest upload is kept.
+  pub grids: store.Table<(Text, Text), Private<Grid>, store.InMemory, GridIndexes> = store.Table(),
 }
 
 pub State is store.Tables
@@ -42,11 +52,14 @@ pub const database = saved_state.Database<State>.new()
 pub fn State.remove_puzzle(edit self, id: Str) {
   @puzzles.remove(id)
   _ = @tips.remove_range(:under(id))
+  _ = @grids.remove_range(:under(id))
 }
 
 // Runs as a member who has deleted their account. Their puzzles and tips stay with the team.
-pub fn State.remove_member(edit self, edit _tx: Tx, _member_id: Str) {
-  State { puzzles: _, tips: _ } = self  // A new table won't compile until it's listed here.
+pub fn State.remove_member(edit self, edit tx: Tx, _member_id: Str) {
+  // A new table won't compile until it's listed here.
+  State { puzzles: _, tips: _, grids: _ } = self
+  for key in @grids.all_with_key(it => it.member, tx.user_id).keys() { @grids.remove(key) }
 }
 
 pub State is saved_state.Stored {
@@ -54,7 +67,7 @@ pub State is saved_state.Stored {
 
   // This runs after every change, whichever route made it. If a rule is broken, nothing is saved.
   fn rules(before: State, after: State, edit tx: Tx) {
-    State { puzzles, tips } = after  // A new table won't compile until it's listed here.
+    State { puzzles, tips, grids } = after  // A new table won't compile until it's listed here.
     is_coach = tx.role >= Role.coach.rank
 
     by_coach = puzzles.all_changes(before.puzzles, (_, _, _) => is_coach)
@@ -101,8 +114,17 @@ pub State is saved_state.Stored {
       message: "This puzzle has too many tips, or too many of yours.",
     )
 
+    only_own_grids = grids.all_changes(before.grids, ((puzzle_id, member), _, now) => match now {
+      some(saved) => member == tx.user_id and saved.owner == member and puzzles.has(puzzle_id)
+      none => member == tx.user_id or not puzzles.has(puzzle_id)
+    })
+
+    kept_only_own_grids =
+      tx.keeps_rule("only its owner changes a grid, while its puzzle lasts", only_own_grids)
+    proved require kept_only_own_grids
+
     nothing_left = puzzles.all_changes(before.puzzles, (id, _, now) => {
-      now is not none or tips.count_under(id) == 0
+      now is not none or (tips.count_under(id) == 0 and grids.count_under(id) == 0)
     })
 
     tx.guard_rule("a removed puzzle leaves nothing behind", nothing_left)

@@ -1,6 +1,6 @@
 // These tests break each rule in `State.rules` on purpose. The routes never do, so nothing else
 // would notice if a rule were weakened or removed.
-import ./sudoku/samples { make_tip, sample_puzzle }
+import ./sudoku/samples { make_grid, make_tip, sample_puzzle }
 
 fn posted_puzzle(title: Title) -> Private<PostedPuzzle> {
   Private("cy", PostedPuzzle { title, puzzle: sample_puzzle(), posted_at: Moment.epoch() })
@@ -10,11 +10,14 @@ fn posted_tip(author: Str, conclusion: Str = "r1c3=4") -> Private<PostedTip> {
   Private(author, PostedTip { tip: make_tip("", conclusion), text: "", posted_at: Moment.epoch() })
 }
 
-// The coach Cy has posted the puzzle "p", and Ann has posted the tip "t" for it.
+fn saved_grid(owner: Str, entries: Str = "") -> Private<Grid> { Private(owner, make_grid(entries)) }
+
+// The coach Cy has posted the puzzle "p", and Ann has a grid and the tip "t" for it.
 fn sample_state() -> State {
   var state = State {}
   state.puzzles.put("p", posted_puzzle("Warm-up"))
   state.tips.put(("p", "t"), posted_tip("ann"))
+  state.grids.put(("p", "ann"), saved_grid("ann"))
   state
 }
 
@@ -77,5 +80,25 @@ test "a puzzle has at most 5,000 tips, and 1,000 by one author" {
 }
 
 test "a removed puzzle leaves nothing behind" {
-  expect not is_allowed("cy", :coach, state => state.puzzles.remove("p"))
+  leaves_tip = each(true, false)
+  expect not is_allowed("cy", :coach, state => {
+    state.puzzles.remove("p")
+    if leaves_tip { state.grids.clear() } else { state.tips.clear() }
+  })
+}
+
+test "only its owner changes a grid, while its puzzle lasts" {
+  changed = saved_grid("ann", "r1c3=4")
+  expect is_allowed("ann", :solver, state => state.grids.put(("p", "ann"), changed))
+  expect not is_allowed("ann", :solver, state => state.grids.put(("q", "ann"), changed))
+  expect not is_allowed("cy", :coach, state => state.grids.put(("p", "ann"), changed))
+  expect not is_allowed("bo", :solver, state => state.grids.put(("p", "bo"), changed))
+  expect not is_allowed("cy", :coach, state => state.grids.remove(("p", "ann")))
+}
+
+test "a removed member's grids are deleted, and nothing else is" {
+  var state = sample_state(), tx = saved_state.fake_tx("ann", Moment.epoch())
+  state.grids.put(("p", "bo"), saved_grid("bo"))
+  state.remove_member(edit tx, "ann")
+  expect state.grids.all().keys() == [("p", "bo")] and state.tips.size() == 1
 }
