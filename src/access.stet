@@ -7,6 +7,7 @@ import server/verbs
 import ./roles { Role }
 import ./state { PostedPuzzle, PostedTip, State }
 import ./sudoku/cells { Digits }
+import ./sudoku/feed { Feed, is_usable }
 import ./sudoku/grid { Grid, Status }
 import ./sudoku/puzzle { Puzzle }
 import ./sudoku/tip { Tip }
@@ -69,4 +70,25 @@ pub fn own_grid(state: State, reader: Teammate, puzzle_id: Str) -> (Grid, Status
   }
 
   (grid, grid.status(puzzle))
+}
+
+pub data FeedItem { id: Text, author_id: Text, posted: PostedTip }
+
+// This is the only way in which a solver gets someone else's tip.
+pub fn feed_for(state: State, reader: Teammate, puzzle_id: Str) -> (Status, List<FeedItem>) {
+  claim if succeeds {
+    (grid, status) = own_grid(state, reader, puzzle_id)
+    result.0 == status
+      and every item in result.1 { status is not :mistake and is_usable(item.posted.tip, grid) }
+  }
+
+  (grid, _) = own_grid(state, reader, puzzle_id)
+  rows = state.tips.all().under(puzzle_id).to_list()
+  feed = Feed(find_puzzle(state, puzzle_id), grid, rows.map(((_, stored)) => open(stored).tip))
+  items = feed.entries.map(entry => {
+    ((_, id), stored) = rows[entry.at]
+    FeedItem { id, author_id: stored.owner, posted: open(stored) }
+  })
+
+  (feed.status, items)
 }

@@ -62,3 +62,9 @@ pub fn upload(solver: TestClient, puzzle: Str, entries: Str) -> Reply {
   body = json.object().put("digits", "{grid.digits()}").put("candidates", grid.candidates())
   solver.put("{puzzle}/grid", body.finish())
 }
+
+// The conclusions of the tips in the reader's feed, in order.
+pub fn feed_of(reader: TestClient, puzzle: Str, query: Str = "") -> List<Text> {
+  feed = reader.get("{puzzle}/feed{query}")
+  List.filled_by(feed.int_at("tips.size"), at => feed.text_at("tips.{at}.conclusion"))
+}

@@ -13,6 +13,7 @@ import server/private_rows
 import server/saved_state
 import ./access
 import ./accounts
+import ./feeds
 import ./grids
 import ./puzzles
 import ./roles { Role }
@@ -29,6 +30,7 @@ fn add_routes(edit router: http.Router<Text>) {
   puzzles.add_routes(edit router)
   tips.add_routes(edit router)
   grids.add_routes(edit router)
+  feeds.add_routes(edit router)
   router.health("/healthz", () => true)
 }
 

@@ -4,8 +4,8 @@ import server/access_test { Customer }
 import server/request_search
 import server/scenarios { anonymous, day, kill, start, wait }
 import ./clients {
-  admit, upload, new_puzzle, post_tip, log_in, set_role, post_puzzle, puzzle_body, server_settings,
-  sign_up,
+  admit, feed_of, upload, new_puzzle, post_tip, log_in, set_role, post_puzzle, puzzle_body,
+  server_settings, sign_up,
 }
 import ./sudoku/samples { givens, solution }
 
@@ -203,6 +203,47 @@ test "a malformed grid is refused" {
       body = "\{\"digits\":\"{givens}\",\"candidates\":{marks}}"
       expect head.put("{puzzle}/grid", body).status() == 400
     }
+  })
+}
+
+// Feeds
+
+test "each reader's feed follows their own grid, and has only this puzzle's tips" {
+  with_server(() => {
+    head = log_in("head")
+    (ann, bo, puzzle) = (admit(head, "ann"), admit(head, "bo"), new_puzzle(head))
+    _ = post_tip(head, puzzle, "r1c1=5", "r1c3=4")
+    _ = post_tip(head, puzzle, "r1c3=4", "r1c4=6", "Look along the top row.")
+    _ = post_tip(head, new_puzzle(head), "", "r9c1=3")
+    _ = upload(ann, puzzle, "r1c3=4")
+    expect feed_of(ann, puzzle) == ["r1c4=6"] and feed_of(bo, puzzle) == ["r1c3=4"]
+    expect ann.get("{puzzle}/feed").text_at("tips.0.text") == "Look along the top row."
+    expect ann.get("/puzzles/none/feed").status() == 404
+  })
+}
+
+test "a reader with a mistake is told so, and gets no tips until it's mended" {
+  with_server(() => {
+    head = log_in("head")
+    (ann, puzzle) = (admit(head, "ann"), new_puzzle(head))
+    _ = post_tip(head, puzzle, "", "r1c3=4")
+    _ = upload(ann, puzzle, "r9c1=1")
+    feed = ann.get("{puzzle}/feed")
+    expect feed.text_at("status") == "mistake" and feed.text_at("message").contains("mistake")
+    expect feed.int_at("total") == 0 and feed.int_at("tips.size") == 0
+    _ = upload(ann, puzzle, "r9c1=3")
+    expect feed_of(ann, puzzle) == ["r1c3=4"]
+  })
+}
+
+test "a feed comes a page at a time" {
+  with_server(() => {
+    head = log_in("head")
+    puzzle = new_puzzle(head)
+    for conclusion in ["r1c3=4", "r1c4=6", "r1c6=8"] { _ = post_tip(head, puzzle, "", conclusion) }
+    expect feed_of(head, puzzle, "?offset=1&limit=1") == ["r1c4=6"]
+    expect feed_of(head, puzzle, "?offset=9") == []
+    expect head.get("{puzzle}/feed?limit=1").int_at("total") == 3
   })
 }
 

@@ -1,0 +1,37 @@
+// The route for a teammate's feed.
+import json { Json }
+import server/http { Request }
+import server/verbs { Verbs }
+import ./access { Teammate }
+import ./paging { PageSize }
+import ./state { database }
+import ./sudoku/grid { Status }
+import ./tips { TipResponse }
+
+pub fn add_routes(edit router: http.Router<Text>) { router.read("GET /puzzles/:id/feed", show) }
+
+data FeedQuery is http.Query { offset: Size = 0, limit: PageSize = 50 }
+
+// `total` counts all the usable tips, and `tips` is one page of them.
+data FeedResponse is Json { status: Status, message: Text, total: Int, tips: List<TipResponse> }
+
+fn show(reader: Teammate, request: Request, id: Str, query: FeedQuery) -> FeedResponse {
+  people = database.members()
+  database.read(request, state => {
+    (status, usable) = access.feed_for(state, reader, id)
+    page = usable[min(query.offset, usable.size)..].first_items(query.limit)
+    FeedResponse {
+      status,
+      message: message_for(status, has_tips: not usable.is_empty()),
+      total: usable.size,
+      tips: page.map(item => tips.describe(people, item.id, item.author_id, item.posted)),
+    }
+  })
+}
+
+table message_for(status: Status, has_tips: Bool) -> Str {
+  :mistake     | _     => "Your grid has a mistake. Mend it and upload it again to get more tips."
+  :solved      | _     => "You've solved this puzzle."
+  :in_progress | true  => "You're ready for these tips."
+  :in_progress | false => "No tip fits your grid yet."
+}
