@@ -72,7 +72,7 @@ pub fn own_grid(state: State, reader: Teammate, puzzle_id: Str) -> (Grid, Status
   (grid, grid.status(puzzle))
 }
 
-pub data FeedItem { id: Text, author_id: Text, posted: PostedTip }
+pub data FeedItem { id: Text, author_id: Text, posted: PostedTip, unlocks: Size }
 
 // This is the only way in which a solver gets someone else's tip.
 pub fn feed_for(state: State, reader: Teammate, puzzle_id: Str) -> (Status, List<FeedItem>) {
@@ -87,7 +87,7 @@ pub fn feed_for(state: State, reader: Teammate, puzzle_id: Str) -> (Status, List
   feed = Feed(find_puzzle(state, puzzle_id), grid, rows.map(((_, stored)) => open(stored).tip))
   items = feed.entries.map(entry => {
     ((_, id), stored) = rows[entry.at]
-    FeedItem { id, author_id: stored.owner, posted: open(stored) }
+    FeedItem { id, author_id: stored.owner, posted: open(stored), unlocks: entry.unlocks }
   })
 
   (feed.status, items)

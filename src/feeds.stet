@@ -1,4 +1,5 @@
 // The route for a teammate's feed.
+import format
 import json { Json }
 import server/http { Request }
 import server/verbs { Verbs }
@@ -12,8 +13,10 @@ pub fn add_routes(edit router: http.Router<Text>) { router.read("GET /puzzles/:i
 
 data FeedQuery is http.Query { offset: Size = 0, limit: PageSize = 50 }
 
+data FeedTip is Json { tip: format.Flat<TipResponse>, unlocks: Int }
+
 // `total` counts all the usable tips, and `tips` is one page of them.
-data FeedResponse is Json { status: Status, message: Text, total: Int, tips: List<TipResponse> }
+data FeedResponse is Json { status: Status, message: Text, total: Int, tips: List<FeedTip> }
 
 fn show(reader: Teammate, request: Request, id: Str, query: FeedQuery) -> FeedResponse {
   people = database.members()
@@ -24,7 +27,10 @@ fn show(reader: Teammate, request: Request, id: Str, query: FeedQuery) -> FeedRe
       status,
       message: message_for(status, has_tips: not usable.is_empty()),
       total: usable.size,
-      tips: page.map(item => tips.describe(people, item.id, item.author_id, item.posted)),
+      tips: page.map(item => FeedTip {
+        tip: format.Flat(tips.describe(people, item.id, item.author_id, item.posted)),
+        unlocks: item.unlocks,
+      }),
     }
   })
 }

@@ -236,6 +236,17 @@ test "a reader with a mistake is told so, and gets no tips until it's mended" {
   })
 }
 
+test "the tips that unlock the most come first, and then the oldest" {
+  with_server(() => {
+    head = log_in("head")
+    puzzle = new_puzzle(head)
+    for conclusion in ["r1c3=4", "r1c4=6", "r1c6=8"] { _ = post_tip(head, puzzle, "", conclusion) }
+    _ = post_tip(head, puzzle, "r1c6=8", "r1c7=9")
+    expect feed_of(head, puzzle) == ["r1c6=8", "r1c3=4", "r1c4=6"]
+    expect head.get("{puzzle}/feed").int_at("tips.0.unlocks") == 1
+  })
+}
+
 test "a feed comes a page at a time" {
   with_server(() => {
     head = log_in("head")

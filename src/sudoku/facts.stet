@@ -1,5 +1,5 @@
 // The facts that tips are made of.
-import ./cells { Cell, CellName, Digit, parse_digit }
+import ./cells { are_peers, Cell, CellName, Digit, parse_digit }
 
 pub table Kind | sign: Str {
   placed       | "="
@@ -8,6 +8,13 @@ pub table Kind | sign: Str {
 
 // As text, "r1c3=4" says that row 1, column 3 is a 4, and "r1c3<>2" that it isn't a 2.
 pub data Fact { cell: Cell, kind: Kind, digit: Digit }
+
+// Whether writing this fact into a grid makes it hold `other`. A solver who places a digit rules
+// out the cell's other digits, and rubs that digit out of its peers' marks.
+pub fn Fact.implies(self, other: Fact) -> Bool {
+  if @kind is :ruled_out or other.kind is :placed { return self == other }
+  if @digit == other.digit { are_peers(@cell, other.cell) } else { @cell == other.cell }
+}
 
 pub Fact is Shown {
   fn text(self) -> Text { "{CellName { cell: @cell }}{@kind.sign}{@digit}" }

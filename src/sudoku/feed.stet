@@ -1,17 +1,36 @@
-// Which tips a reader is shown.
+// Which tips a reader is shown, and in what order.
+import ./facts { Fact }
 import ./grid { Grid, Status }
 import ./known { Known }
 import ./puzzle { Puzzle }
 import ./tip { Tip }
 
 // `at` is the tip's position in the list that the feed was made from.
-pub data Entry { at: Size }
+pub data Entry { at: Size, unlocks: Size }
 pub data Feed { status: Status, entries: List<Entry> }
 
 pub spec fn is_usable(tip: Tip, grid: Grid) -> Bool {
   not grid.holds(tip.conclusion) and every premise in tip.premises { grid.holds(premise) }
 }
 
+spec fn holds_after(grid: Grid, step: Fact, fact: Fact) -> Bool {
+  grid.holds(fact) or step.implies(fact)
+}
+
+// A tip that isn't usable now, and will be once `step` is written into the grid.
+spec fn is_unlocked(tip: Tip, grid: Grid, step: Fact) -> Bool {
+  not is_usable(tip, grid)
+    and not holds_after(grid, step, tip.conclusion)
+    and every premise in tip.premises { holds_after(grid, step, premise) }
+}
+
+// Following a tip that agrees with the solution never makes a correct grid hold anything false.
+pub proof fn following_a_tip_is_safe(puzzle: Puzzle, grid: Grid, tip: Tip, fact: Fact) {
+  require grid.status(puzzle) is not :mistake, tip.agrees_with(puzzle)
+  claim if holds_after(grid, tip.conclusion, fact) { puzzle.is_true(fact) }
+}
+
+// Tips that unlock equally many stay in the order that they're given in.
 pub fn Feed.new(puzzle: Puzzle, grid: Grid, tips: [Tip]) -> Feed {
   claim result.status == grid.status(puzzle)
   claim if result.status is :mistake { result.entries.is_empty() }
@@ -24,18 +43,65 @@ pub fn Feed.new(puzzle: Puzzle, grid: Grid, tips: [Tip]) -> Feed {
     }
   }
 
+  claim every entry in result.entries {
+    entry.unlocks == tips.count(other => is_unlocked(other, grid, tips[entry.at].conclusion))
+  }
+
+  claim every i in 1..result.entries.size {
+    result.entries[i - 1].unlocks >= result.entries[i].unlocks
+  }
+
   status = grid.status(puzzle)
   if status is :mistake { return Feed { status, entries: [] } }
 
   known = Known(grid)
-  var entries = List<Entry>()
-  for at, tip in tips {
-    if is_ready(tip, known) { entries.push(Entry { at }) }
+  gaps = tips.map(tip => Gap(tip, known))
+
+  // Many tips can share a conclusion, and so a count.
+  var counts = Map<Fact, Size>(), entries = List<Entry>()
+  for at, gap in gaps {
+    invariant every step, count in counts {
+      count == tips.count(tip => is_unlocked(tip, grid, step))
+    }
+
+    invariant every entry in entries {
+      entry.at < at
+        and entry.unlocks == tips.count(tip => is_unlocked(tip, grid, tips[entry.at].conclusion))
+    }
+
+    if not gap.is_ready() { continue }
+    step = gap.conclusion
+    unlocks = counts.get(step) else gaps.count(other => other.is_closed_by(step))
+    prove every i in 0..tips.size {
+      gaps[i].is_closed_by(step) == is_unlocked(tips[i], grid, step)
+    }
+
+    prove gaps.count(other => other.is_closed_by(step))
+      == tips.count(tip => is_unlocked(tip, grid, step))
+    counts[step] = unlocks
+    entries.push(Entry { at, unlocks })
   }
 
+  entries.sort_by_int(entry => -entry.unlocks)
   Feed { status, entries }
 }
 
-fn is_ready(tip: Tip, known: Known) -> Bool {
-  not known.has(tip.conclusion) and tip.premises.all(premise => known.has(premise))
+// What stands between a grid and a tip: the premises that it lacks, or a conclusion that it has.
+data Gap { missing: List<Fact>, conclusion: Fact, is_spent: Bool }
+
+fn Gap.new(tip: Tip, known: Known) -> Gap {
+  Gap {
+    missing: tip.premises.filter(premise => not known.has(premise)),
+    conclusion: tip.conclusion,
+    is_spent: known.has(tip.conclusion),
+  }
+}
+
+fn Gap.is_ready(self) -> Bool { not @is_spent and @missing.is_empty() }
+
+fn Gap.is_closed_by(self, step: Fact) -> Bool {
+  not @is_spent
+    and not @missing.is_empty()
+    and @missing.all(premise => step.implies(premise))
+    and not step.implies(@conclusion)
 }

@@ -1,3 +1,6 @@
+import random
+import ./cells { Cell, Digit }
+import ./model
 import ./samples { digits, make_grid, make_tip, sample_puzzle, solution }
 
 fn shown(entries: Str, tips: [Tip]) -> List<Int> {
@@ -25,4 +28,54 @@ test "a mistake anywhere empties the feed" {
 test "a solved grid needs no tips" {
   feed = Feed(sample_puzzle(), Grid.of_givens(digits(solution)), [make_tip("", "r1c3=4")])
   expect feed == Feed { status: :solved, entries: [] }
+}
+
+fn ranked(grid: Grid, tips: [Tip]) -> List<(Int, Int)> {
+  Feed(sample_puzzle(), grid, tips).entries.map(entry => (Int(entry.at), Int(entry.unlocks)))
+}
+
+test "the tip that unlocks the most comes first, and ties keep their order" {
+  tips = [
+    make_tip("", "r9c1=3"),
+    make_tip("", "r1c4=6"),
+    make_tip("", "r1c3=4"),
+    make_tip("", "r5c5=5"),
+    make_tip("r1c4=6", "r1c6=8"),
+    make_tip("r1c3=4", "r2c2=7"),
+    make_tip("r1c3<>2 r2c3<>4", "r2c3=2"),  // Placing r1c3 rules out both of these.
+    make_tip("r1c3=4 r1c4=6", "r1c7=9"),    // This takes two steps.
+    make_tip("r1c3=4", "r1c9<>4"),          // By the time that this is ready, it's spent.
+  ]
+  expect ranked(make_grid(""), tips) == [(2, 2), (1, 1), (0, 0), (3, 0)]
+}
+
+// A true fact about one of a few cells, so that facts often meet.
+fn true_fact(edit rng: random.Rng) -> Fact {
+  cell = [2, 3, 5, 10, 11, 18, 29, 40][rng.below(8)]
+  right = Digit(solution[cell] - '0')
+  digit = if rng.below(4) == 0 { right } else { Digit(rng.below(9) + 1) }
+  Fact { cell: Cell(cell), kind: if digit == right { :placed } else { :ruled_out }, digit }
+}
+
+test "the feed agrees with a plain version, and following it never makes a mistake" (seed: u64) {
+  var rng = random.new(seed), tips = List<Tip>(), grid = make_grid("")
+  for _ in 0..30 {
+    premises = List.filled_by(rng.below(4), _ => true_fact(edit rng))
+    tips.push(Tip { premises, conclusion: true_fact(edit rng) })
+  }
+
+  // Some readers have out-of-date marks, and some a mistake.
+  for _ in 0..rng.below(4) {
+    marks = List.filled_by(9, at => Digit(at + 1)).filter(_ => rng.below(5) > 0)
+    grid.squares[true_fact(edit rng).cell] = :penciled(marks)
+  }
+
+  loop {
+    feed = ranked(grid, tips)
+    expect feed == model.expected_feed(grid, tips)
+    expect (grid.status(sample_puzzle()) is :mistake) == model.has_mistake(grid)
+    (at, _) = rng.choice(feed) else break
+    grid = model.follow(grid, tips[at].conclusion)
+    expect not model.has_mistake(grid)
+  }
 }
