@@ -6,6 +6,7 @@ import server/private_rows { Private }
 import server/verbs
 import ./roles { Role }
 import ./state { PostedPuzzle, PostedTip, State }
+import ./sudoku/attempt { Attempt }
 import ./sudoku/cells { Digits }
 import ./sudoku/feed { Feed, is_usable }
 import ./sudoku/grid { Grid, Status }
@@ -65,11 +66,23 @@ pub fn read_tip(reader: Teammate, stored: Private<PostedTip>) -> PostedTip? {
 pub fn own_grid(state: State, reader: Teammate, puzzle_id: Str) -> (Grid, Status) {
   puzzle = find_puzzle(state, puzzle_id)
   grid = match state.grids.get((puzzle_id, reader.caller.id)) {
-    some(stored) => open(stored)
+    some(stored) => open(stored).grid
     none => Grid.of_givens(puzzle.givens)
   }
 
   (grid, grid.status(puzzle))
+}
+
+// Returns the row to save for an upload.
+pub fn next_attempt(
+  state: State,
+  solver: Teammate,
+  puzzle_id: Str,
+  grid: Grid,
+  now: Moment,
+) -> Attempt {
+  previous = state.grids.get((puzzle_id, solver.caller.id)).map(stored => open(stored))
+  Attempt(find_puzzle(state, puzzle_id), previous, grid, now)
 }
 
 pub data FeedItem { id: Text, author_id: Text, posted: PostedTip, unlocks: Size }

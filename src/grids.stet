@@ -26,7 +26,8 @@ data Upload is Json { digits: Digits, candidates: Map<CellName, Marks> = Map() }
 fn upload(teammate: Teammate, request: Request, id: Str, new: Upload) -> Response {
   database.write(request, teammate.caller, (state, tx) => {
     grid = Grid(access.puzzle_for(state, teammate, id).givens, new.digits, new.candidates)
-    state.grids.put((id, tx.user_id), Private(tx.user_id, grid))
+    attempt = access.next_attempt(state, teammate, id, grid, tx.now)
+    state.grids.put((id, tx.user_id), Private(tx.user_id, attempt))
     http.json_of(200, describe(state, teammate, id))
   })
 }

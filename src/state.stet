@@ -4,7 +4,7 @@ import server/private_rows { Private }
 import server/saved_state { Tx }
 import server/store
 import ./roles { Role }
-import ./sudoku/grid { Grid }
+import ./sudoku/attempt { Attempt }
 import ./sudoku/puzzle { Puzzle }
 import ./sudoku/tip { Tip }
 
@@ -28,8 +28,8 @@ pub TipIndexes is store.Indexes<(Text, Text), Private<PostedTip>> {
 
 pub data GridIndexes { member: store.Index<Text> }
 
-pub GridIndexes is store.Indexes<(Text, Text), Private<Grid>> {
-  fn add_keys(edit self, key: (Text, Text), _stored: Private<Grid>) { @member.add(key.1) }
+pub GridIndexes is store.Indexes<(Text, Text), Private<Attempt>> {
+  fn add_keys(edit self, key: (Text, Text), _stored: Private<Attempt>) { @member.add(key.1) }
 }
 
 // A `Private` row can only be read through access.stet.
@@ -42,7 +42,8 @@ pub type State {
     store.Table(),
 
   // By puzzle and member. Only the latest upload is kept.
-  pub grids: store.Table<(Text, Text), Private<Grid>, store.InMemory, GridIndexes> = store.Table(),
+  pub grids: store.Table<(Text, Text), Private<Attempt>, store.InMemory, GridIndexes> =
+    store.Table(),
 }
 
 pub State is store.Tables

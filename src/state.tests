@@ -10,7 +10,9 @@ fn posted_tip(author: Str, conclusion: Str = "r1c3=4") -> Private<PostedTip> {
   Private(author, PostedTip { tip: make_tip("", conclusion), text: "", posted_at: Moment.epoch() })
 }
 
-fn saved_grid(owner: Str, entries: Str = "") -> Private<Grid> { Private(owner, make_grid(entries)) }
+fn saved_grid(owner: Str, entries: Str = "") -> Private<Attempt> {
+  Private(owner, Attempt(sample_puzzle(), none, make_grid(entries), Moment.epoch()))
+}
 
 // The coach Cy has posted the puzzle "p", and Ann has a grid and the tip "t" for it.
 fn sample_state() -> State {

@@ -1,0 +1,25 @@
+import ./samples { make_grid, sample_puzzle }
+
+// Uploads these grids a minute apart, and returns the minute of the last one that made progress.
+fn last_progress(uploads: [Str]) -> Int {
+  var attempt: Attempt? = none
+  for minute, entries in uploads {
+    attempt = Attempt(sample_puzzle(), attempt, make_grid(entries), Moment.epoch() + 1m * minute)
+  }
+
+  (attempt else panic("there was an upload")).progressed_at.seconds() / 60
+}
+
+test "placing a digit or ruling one out is progress" {
+  expect last_progress(["", each("r1c3=4", "r1c3:14")]) == 1
+}
+
+test "the same grid, a mistake or a step that's redone isn't progress" {
+  expect last_progress(["r1c3=4", "r1c3=4"]) == 0
+  expect last_progress(["", "r1c3=2 r1c4=6"]) == 0
+  expect last_progress(["r1c3=4", "", "r1c3=4"]) == 0
+}
+
+test "a mistake doesn't hide the progress that follows it" {
+  expect last_progress(["r1c3=2 r1c4=6 r1c6=8", "r1c3=4"]) == 1
+}
