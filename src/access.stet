@@ -2,6 +2,7 @@
 // caller themselves.
 import error
 import server/http
+import server/members { Member, Members }
 import server/private_rows { Private }
 import server/verbs
 import ./roles { Role }
@@ -11,6 +12,7 @@ import ./sudoku/cells { Digits }
 import ./sudoku/feed { Feed, is_usable }
 import ./sudoku/grid { Grid, Status }
 import ./sudoku/puzzle { Puzzle }
+import ./sudoku/stall { Standing }
 import ./sudoku/tip { Tip }
 
 // A solver, or anyone who ranks above one.
@@ -104,4 +106,22 @@ pub fn feed_for(state: State, reader: Teammate, puzzle_id: Str) -> (Status, List
   })
 
   (feed.status, items)
+}
+
+// This is the only way to see someone else's grid. It leaves out those who have left the team.
+pub fn standings_for(
+  state: State,
+  _: Coach,
+  people: Members,
+  puzzle_id: Str,
+  idle_since: Moment,
+) -> List<(Member, Standing)> {
+  puzzle = find_puzzle(state, puzzle_id)
+  tips = state.tips.all().under(puzzle_id).values().map(stored => open(stored).tip)
+  state.grids.all().under(puzzle_id).values().filter_map(stored => {
+    member = try people.get(stored.owner)
+    if member.role < Role.solver.rank { return none }
+    attempt = open(stored)
+    (member, Standing(puzzle, tips, attempt, is_idle: attempt.progressed_at <= idle_since))
+  })
 }

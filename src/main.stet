@@ -17,6 +17,7 @@ import ./feeds
 import ./grids
 import ./puzzles
 import ./roles { Role }
+import ./stalls
 import ./state { database }
 import ./team
 import ./tips
@@ -31,6 +32,7 @@ fn add_routes(edit router: http.Router<Text>) {
   tips.add_routes(edit router)
   grids.add_routes(edit router)
   feeds.add_routes(edit router)
+  stalls.add_routes(edit router)
   router.health("/healthz", () => true)
 }
 

@@ -258,6 +258,58 @@ test "a feed comes a page at a time" {
   })
 }
 
+// Stalls
+
+test "a coach sees who has stalled, why and where" {
+  with_server(() => {
+    head = log_in("head")
+    puzzle = new_puzzle(head)
+    _ = post_tip(head, puzzle, "", "r1c3=4")
+    _ = post_tip(head, puzzle, "r1c4=6", "r1c6=8")
+    for (name, entries) in [("ann", "r9c1=3"), ("bo", "r9c1=1"), ("cy", "r1c3=4")] {
+      _ = upload(admit(head, name), puzzle, entries)
+      wait(1m)
+    }
+
+    report = head.get("{puzzle}/stalls")
+    expect [0, 1, 2].map(at => report.text_at("solvers.{at}.name")) == ["bo", "cy", "ann"]
+    expect [0, 1, 2].map(at => report.json_at("solvers.{at}.stalled"))
+      == [`"mistake"`, `"no_tips"`, "null"]
+    expect report.json_at("wrong_cells") == `[{"cell":"r9c1","solvers":1}]`
+    expect report.json_at("open_cells.0") == `{"cell":"r1c4","solvers":2}`
+    expect report.json_at("missing_facts") == `[{"fact":"r1c4=6","solvers":1}]`
+    expect log_in("ann").get("{puzzle}/stalls").status() == 403
+    expect head.get("/puzzles/none/stalls").status() == 404
+  })
+}
+
+test "a solver stalls after ten minutes without progress, however often they upload" {
+  with_server(() => {
+    head = log_in("head")
+    (ann, puzzle) = (admit(head, "ann"), new_puzzle(head))
+    _ = post_tip(head, puzzle, "", "r1c3=4")
+    _ = upload(ann, puzzle, "")
+    wait(9m)
+    _ = upload(ann, puzzle, "")
+    expect head.get("{puzzle}/stalls").json_at("solvers.0.stalled") == "null"
+    wait(1m)
+    expect head.get("{puzzle}/stalls").text_at("solvers.0.stalled") == "no_progress"
+    expect head.get("{puzzle}/stalls?idle_minutes=11").json_at("solvers.0.stalled") == "null"
+    _ = upload(ann, puzzle, "r9c1=3")
+    expect head.get("{puzzle}/stalls").json_at("solvers.0.stalled") == "null"
+  })
+}
+
+test "those who have left the team aren't in the report" {
+  with_server(() => {
+    head = log_in("head")
+    (ann, bo, puzzle) = (admit(head, "ann"), admit(head, "bo"), new_puzzle(head))
+    for solver in [ann, bo] { _ = upload(solver, puzzle, "") }
+    expect set_role(head, ann, "outsider").status() == 200 and bo.delete("/me").status() == 204
+    expect head.get("{puzzle}/stalls").int_at("solvers.size") == 0
+  })
+}
+
 // Every route
 
 // The next two tests find each route by themselves, and learn from this how to make it work.
@@ -277,6 +329,7 @@ fn set_up_team(name: Str) -> Customer {
       (outsider, team_routes),
       (dismissed, team_routes),
       (solver, "/members/*"),
+      (solver, "/puzzles/:id/stalls"),
       (solver, "POST /puzzles"),
       (solver, "DELETE /puzzles/:id"),
     ],

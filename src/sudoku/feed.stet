@@ -87,9 +87,9 @@ pub fn Feed.new(puzzle: Puzzle, grid: Grid, tips: [Tip]) -> Feed {
 }
 
 // What stands between a grid and a tip: the premises that it lacks, or a conclusion that it has.
-data Gap { missing: List<Fact>, conclusion: Fact, is_spent: Bool }
+pub data Gap { missing: List<Fact>, conclusion: Fact, is_spent: Bool }
 
-fn Gap.new(tip: Tip, known: Known) -> Gap {
+pub fn Gap.new(tip: Tip, known: Known) -> Gap {
   Gap {
     missing: tip.premises.filter(premise => not known.has(premise)),
     conclusion: tip.conclusion,
@@ -97,11 +97,17 @@ fn Gap.new(tip: Tip, known: Known) -> Gap {
   }
 }
 
-fn Gap.is_ready(self) -> Bool { not @is_spent and @missing.is_empty() }
+pub fn Gap.is_ready(self) -> Bool { not @is_spent and @missing.is_empty() }
 
 fn Gap.is_closed_by(self, step: Fact) -> Bool {
   not @is_spent
     and not @missing.is_empty()
     and @missing.all(premise => step.implies(premise))
     and not step.implies(@conclusion)
+}
+
+// Returns the one premise that's missing, if getting it would make the tip usable.
+pub fn Gap.only_missing_fact(self) -> Fact? {
+  fact = try @missing.first()
+  if @missing.all(other => other == fact) and @is_closed_by(fact) { fact } else { none }
 }

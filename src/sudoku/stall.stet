@@ -1,0 +1,68 @@
+// Whether a solver has stalled, why, and where.
+import ./attempt { Attempt }
+import ./cells { Cell, CellName }
+import ./facts { Fact }
+import ./feed { Gap }
+import ./grid { Status }
+import ./known { Known }
+import ./puzzle { Puzzle }
+import ./tip { Tip }
+
+pub type Reason = mistake | no_tips | no_progress
+
+table reason_for(status: Status, has_tips: Bool, is_idle: Bool) -> Reason? {
+  :solved      | _     | _     => none
+  :mistake     | _     | _     => :mistake
+  :in_progress | false | _     => :no_tips
+  :in_progress | true  | true  => :no_progress
+  :in_progress | true  | false => none
+}
+
+// How one solver is doing. Each of `missing_facts` is all that their grid lacks for some tip.
+pub data Standing {
+  attempt: Attempt,
+  status: Status,
+  stalled: Reason?,
+  usable_tips: Size,
+  wrong_cells: List<CellName>,
+  open_cells: List<CellName>,
+  missing_facts: Set<Fact>,
+}
+
+pub fn Standing.new(puzzle: Puzzle, tips: [Tip], attempt: Attempt, is_idle: Bool) -> Standing {
+  grid = attempt.grid
+  (status, known) = (grid.status(puzzle), Known(grid))
+  var usable_tips: Size = 0, missing_facts = Set<Fact>()
+  if status is not :mistake {
+    for tip in tips {
+      gap = Gap(tip, known)
+      if gap.is_ready() { usable_tips += 1 }
+      if gap.only_missing_fact() is some(fact) { missing_facts.add(fact) }
+    }
+  }
+
+  names = List.filled_by(81, cell => CellName { cell: Cell(cell) })
+  Standing {
+    attempt,
+    status,
+    stalled: reason_for(status, has_tips: usable_tips > 0, is_idle),
+    usable_tips,
+    wrong_cells: names.filter(name => grid.is_wrong_at(puzzle, name.cell)),
+    open_cells: names.filter(name => grid.squares[name.cell] is not :filled(_)),
+    missing_facts,
+  }
+}
+
+// Counts how many of the stalled solvers have each item, with the commonest first.
+pub fn tally<T: Key + Copy + Owned>(
+  standings: [Standing],
+  items_of: fn(Standing) -> List<T>,
+) -> List<(T, Int)> {
+  var counts = Map<T, Int>()
+  for standing in standings {
+    if standing.stalled is none { continue }
+    for item in items_of(standing) { counts.increment(item) }
+  }
+
+  counts.map((item, count) => (item, count)).sorted_by(((_, count)) => -count)
+}

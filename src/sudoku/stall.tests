@@ -1,0 +1,39 @@
+import ./grid { Grid }
+import ./samples { digits, make_grid, make_tip, parse_fact, sample_puzzle, solution }
+
+fn standing_of(grid: Grid, is_idle: Bool = false) -> Standing {
+  tips = [
+    make_tip("", "r1c3=4"),
+    make_tip("r1c4=6 r1c4=6", "r1c6=8"),
+    make_tip("r9c1=3 r9c2=4", "r9c3=5"),
+    make_tip("r5c5=5", "r5c5<>9"),  // Getting this premise would leave the tip nothing to say.
+  ]
+  Standing(sample_puzzle(), tips, Attempt(sample_puzzle(), none, grid, Moment.epoch()), is_idle)
+}
+
+test "a solver stalls on a mistake, for lack of tips, or by making no progress" {
+  is_idle = each(true, false)
+  expect standing_of(make_grid("r9c1=1"), is_idle).stalled == :mistake
+  expect standing_of(make_grid("r1c3=4"), is_idle).stalled == :no_tips
+  expect standing_of(make_grid(""), is_idle).stalled
+    == if is_idle { some(:no_progress) } else { none }
+  expect standing_of(Grid.of_givens(digits(solution)), is_idle).stalled is none
+}
+
+test "a standing names the wrong cells" {
+  standing = standing_of(make_grid("r1c3=2 r1c4:2 r1c6=8"))
+  expect standing.wrong_cells.map(name => "{name}") == ["r1c3", "r1c4"]
+  expect standing.usable_tips == 0 and standing.open_cells.size == 49
+}
+
+test "a missing fact is all that a grid lacks for some tip" {
+  expect standing_of(make_grid("r1c3=4")).missing_facts.keys() == [parse_fact("r1c4=6")]
+  expect standing_of(make_grid("r1c6=8")).missing_facts.is_empty()
+}
+
+test "a tally counts only stalled solvers, and has the commonest first" {
+  standings =
+    ["r1c3=4 r1c6=8 r9c1=3", "r1c3=4", "r1c3=4", ""].map(entries => standing_of(make_grid(entries)))
+  expect tally(standings, standing => standing.missing_facts.keys())
+    == [(parse_fact("r1c4=6"), 2), (parse_fact("r9c2=4"), 1)]
+}
