@@ -1,5 +1,6 @@
 // These tests run the real server on a simulated network, disk and clock.
 import json
+import tasks
 import server/access_test { Customer }
 import server/request_search
 import server/scenarios { anonymous, day, kill, start, wait }
@@ -7,7 +8,9 @@ import ./clients {
   admit, feed_of, upload, new_puzzle, post_tip, log_in, set_role, post_puzzle, puzzle_body,
   server_settings, sign_up,
 }
-import ./sudoku/samples { givens, solution }
+import ./sudoku/model
+import ./sudoku/samples { givens, make_grid, make_tip, solution }
+import ./sudoku/tip { Tip }
 
 with scenarios
 
@@ -307,6 +310,111 @@ test "those who have left the team aren't in the report" {
     for solver in [ann, bo] { _ = upload(solver, puzzle, "") }
     expect set_role(head, ann, "outsider").status() == 200 and bo.delete("/me").status() == 204
     expect head.get("{puzzle}/stalls").int_at("solvers.size") == 0
+  })
+}
+
+// Races and failures
+
+test "a tip or a grid that races its puzzle's removal is saved first or refused" {
+  with_server(() => {
+    head = log_in("head")
+    (ann, bo, puzzle) = (admit(head, "ann"), admit(head, "bo"), new_puzzle(head))
+    statuses = simulate(only: [], () => tasks.map_index(3, i => match i {
+      0 => post_tip(ann, puzzle, "", "r1c3=4").status()
+      1 => upload(bo, puzzle, "r1c3=4").status()
+      else => head.delete(puzzle).status()
+    }))
+
+    expect statuses[0] is 201 | 404 and statuses[1] is 200 | 404 and statuses[2] == 204
+    expect ann.get("{puzzle}/feed").status() == 404
+  })
+}
+
+test "teammates who upload at once each get their own feed" {
+  with_server(() => {
+    head = log_in("head")
+    puzzle = new_puzzle(head)
+    _ = post_tip(head, puzzle, "", "r1c3=4")
+    _ = post_tip(head, puzzle, "r1c3=4", "r1c4=6")
+    solvers = ["ann", "bo", "cy"].map(name => admit(head, name))
+    feeds = simulate(only: [], () => tasks.map_index(3, i => {
+      _ = upload(solvers[i], puzzle, ["", "r1c3=4", "r1c3=2"][i])
+      feed_of(solvers[i], puzzle).join(" ")
+    }))
+
+    expect feeds == ["r1c3=4", "r1c4=6", ""]
+  })
+}
+
+// This runs many times, with a crash, a power loss or a disk fault at each write and sync in turn.
+test "whatever fails, accepted tips and grids are kept, and a retry doesn't post a tip twice" {
+  set_time_limit(5m)
+  with_server(() => {
+    head = log_in("head")
+    (ann, puzzle) = (admit(head, "ann"), new_puzzle(head))
+    poster = head.with_header("idempotency-key", "k")
+    replies = simulate(() => tasks.map_index(2, i => {
+      if i == 0 { post_tip(poster, puzzle, "", "r1c3=4") } else { upload(ann, puzzle, "r9c1=1") }
+    }))
+
+    // A call that was cut off has no status, and may or may not have been saved.
+    if replies[0].end is :status(201) { expect feed_of(head, puzzle) == ["r1c3=4"] }
+    if replies[1].end is :status(200) {
+      expect ann.get("{puzzle}/feed").text_at("status") == "mistake"
+    }
+
+    expect post_tip(poster, puzzle, "", "r1c3=4").status() == 201
+    expect feed_of(head, puzzle) == ["r1c3=4"]
+  })
+}
+
+// A model of the whole service
+
+type Pick = Int where 0 <= it <= 5
+type Action = post(premise: Pick, conclusion: Pick) | remove_oldest | upload(Pick) | crash
+type Actions = List<Action> where it.size <= 16
+
+// The last fact is false, and the last grid has a mistake.
+const fact_choices: List<Text> = ["r1c1=5", "r1c3=4", "r1c3<>1", "r1c4=6", "r1c4<>2", "r1c4=2"]
+const grid_choices: List<Text> = ["", "r1c3:24", "r1c3=4", "r1c4:6", "r1c3:124 r1c4=6", "r1c3:12"]
+
+test "the server's feed agrees with a plain version" (actions: Actions) {
+  set_time_limit(5m)
+  with_server(() => {
+    head = log_in("head")
+    (ann, puzzle) = (admit(head, "ann"), new_puzzle(head))
+    var grid = make_grid(""), posted = List<Tip>(), ids = List<Text>()
+    for action in actions {
+      match action {
+        :post(premise, conclusion) => {
+          reply = post_tip(head, puzzle, fact_choices[premise], fact_choices[conclusion])
+          expect reply.status() == if premise == 5 or conclusion == 5 { 422 } else { 201 }
+          if reply.status() == 201 {
+            posted.push(make_tip(fact_choices[premise], fact_choices[conclusion]))
+            ids.push(reply.text_at("id"))
+          }
+        }
+        :remove_oldest => if not ids.is_empty() {
+          expect head.delete("{puzzle}/tips/{ids.remove(0)}").status() == 204
+          _ = posted.remove(0)
+        }
+        :upload(pick) => {
+          expect upload(ann, puzzle, grid_choices[pick]).status() == 200
+          grid = make_grid(grid_choices[pick])
+        }
+        :crash => {
+          kill()
+          start([])
+        }
+      }
+
+      (feed, expected) = (ann.get("{puzzle}/feed"), model.expected_feed(grid, posted))
+      expect feed.int_at("tips.size") == expected.size
+      for place, (at, unlocks) in expected {
+        expect feed.text_at("tips.{place}.id") == ids[at]
+        expect feed.int_at("tips.{place}.unlocks") == unlocks
+      }
+    }
   })
 }
 
