@@ -1,0 +1,112 @@
+// Runs the built server on the largest puzzle that its quotas allow: 5,000 tips, each with the most
+// premises and the longest text. It prints how long the heaviest requests take.
+import exec
+import json
+import settings
+import tasks
+import web
+
+const givens = "53..7....6..195....98....6.8...6...34..8.3..17...2...6.6....28....419..5....8..79"
+const solution = "534678912672195348198342567859761423426853791713924856961537284287419635345286179"
+const password = "a long password"
+const solver_count = 30
+
+// Starts the server, and waits until it says that it's ready.
+fn start() -> exec.Child {
+  program = settings.program("PROGRAM") else panic("PROGRAM isn't set")
+  options = exec.Start {
+    output: :pipe,
+    settings: [
+      exec.EnvVar { name: "COACH_NAME", value: "head" },
+      exec.EnvVar { name: "COACH_PASSWORD", value: password },
+    ],
+    overrides: exec.any_environment(),
+  }
+
+  :started(server) = exec.start(program, options) else panic("the server didn't start")
+  if Exec.stream(server, :output)?.next() is none { panic("the server didn't start") }
+  server
+}
+
+fn send(client: web.Client, method: Str, path: Url, body: Str = "") -> json.Doc {
+  request = web.Request { method, body: :bytes("application/json", body.bytes) }
+  json.parse(client.request(path, request).body)
+}
+
+fn enter(path: Url, name: Str) -> web.Client {
+  url = settings.url("URL") else panic("URL isn't set")
+  var client = web.Client { site: web.site(url) }
+  login = json.object().put("name", name).put("password", password).finish()
+  client.auth = web.bearer_from_secret(send(client, "POST", path, login).at("token").text(), url)
+  client
+}
+
+fn timed_get(client: web.Client, what: Str, path: Url) -> json.Doc {
+  began = Clock.monotonic()
+  reply = json.parse(client.get(path).body)
+  Console.print("{what}: {Clock.monotonic() - began}")
+  reply
+}
+
+fn true_facts() -> List<Text> {
+  List.filled_by(729, at => {
+    (cell, digit) = (at / 9, at % 9 + 1)
+    sign = if solution[cell] - '0' == digit { "=" } else { "<>" }
+    "r{cell / 9 + 1}c{cell % 9 + 1}{sign}{digit}"
+  })
+}
+
+fn main() {
+  var server = start()
+  head = enter("/login", "head")
+  puzzle = json.object().put("title", "Largest").put("givens", givens).put("solution", solution)
+  id = send(head, "POST", "/puzzles", puzzle.finish()).at("id").text()
+
+  solvers = List.filled_by(solver_count, at => enter("/join", "solver{at}"))
+  for solver in solvers {
+    member_id = json.parse(solver.get("/me").body).at("id").text()
+    _ = send(head, "PUT", "/members/{member_id}/role", `{"role":"solver"}`)
+    _ = send(solver, "PUT", "/puzzles/{id}/grid", json.object().put("digits", givens).finish())
+  }
+
+  // The first author's tips only need a given. The next one's need r1c3, and the rest need it all.
+  facts = true_facts()
+  _ = tasks.map_index(5, author => {
+    premises = match author {
+      0 => List.filled(729, Text("r1c1=5"))
+      1 => List.filled(729, Text("r1c3=4"))
+      else => facts
+    }
+
+    for at in 0..1_000 {
+      conclusion = if author == 1 { "r9c1=3" } else { facts[at % 729] }
+      tip = json.object()
+        .put("premises", premises)
+        .put("conclusion", conclusion)
+        .put("text", "🧩".repeat(2_000))
+      _ = send(solvers[author], "POST", "/puzzles/{id}/tips", tip.finish())
+    }
+  })
+
+  one_more = web.Request { method: "POST", body: :json(`{"premises":[],"conclusion":"r1c3=4"}`) }
+  :response(refusal) = head.send("/puzzles/{id}/tips", one_more) else panic("there was no reply")
+  if refusal.status != 409 { panic("a tip over the quota wasn't refused") }
+
+  // The tips are really on the disk.
+  _ = exec.stop(server, :kill, 0s)
+  server = start()
+
+  first = timed_get(solvers[0], "feed", "/puzzles/{id}/feed?limit=200").at("tips").item(0).tree()
+  if first.at("conclusion").text() != "r1c3=4" or first.at("unlocks").int() != 1_000 {
+    panic("the feed has the wrong tip first")
+  }
+
+  wanted = timed_get(head, "stalls", "/puzzles/{id}/stalls?idle_minutes=0")
+  if wanted.at("missing_facts").item(0).at("solvers").int() != solver_count {
+    panic("the report has the wrong count")
+  }
+
+  _ = timed_get(solvers[4], "own tips", "/puzzles/{id}/tips?limit=200")
+  _ = head.request("/puzzles/{id}", web.Request { method: "DELETE" })
+  if exec.stop(server, :term, 10s) is not :exited(0) { panic("the server didn't stop cleanly") }
+}
