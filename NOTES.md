@@ -25,3 +25,18 @@ SPEC.md leaves these open. Each has the answer that the service gives today.
 5. Only coaches post puzzles, and see solutions and other people's grids. Nobody outside the team
    sees anything.
 6. Nobody else changes my grid or posts under my name, and what the service accepted isn't lost.
+
+## Other rules
+- A server has one team. A coach can also upload a grid and read a feed.
+- A puzzle or a tip is never edited. It's removed and posted again.
+- An upload may leave out givens, but a changed given is a mistake. An empty list of candidates means
+  that the cell isn't penciled, and a filled cell's candidates are dropped.
+- A true tip is accepted even if it repeats another, or no grid could use it, as when it concludes a
+  given.
+- A reader's own tips are in their feed when they're usable. Their author and the coaches can list
+  them at any time, even with a mistake in their own grid.
+- A solver gets further when a correct grid holds more facts than any of their earlier correct ones.
+  Their first upload starts the clock.
+- Deleting an account deletes its grids. Its puzzles and tips stay, with no author's name.
+- Someone who is made an outsider drops out of the stall report, and has their grids back if they
+  return.
