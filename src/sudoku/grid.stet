@@ -88,23 +88,7 @@ pub fn Grid.status(self, puzzle: Puzzle) -> Status {
 
   prove every fact: Fact {
     if @holds(fact) { puzzle.is_true(fact) }
-  } by {
-    holds_only_truths(self, puzzle, fact)
   }
 
   if @squares.all(square => square is :filled(_)) { :solved } else { :in_progress }
-}
-
-proof fn holds_only_truths(grid: Grid, puzzle: Puzzle, fact: Fact) {
-  require every cell in 0..81 { not grid.is_wrong_at(puzzle, Cell(cell)) }
-  claim if grid.holds(fact) { puzzle.is_true(fact) }
-
-  prove not grid.is_wrong_at(puzzle, fact.cell)
-  prove every other in 0..81 {
-    if grid.squares[other] is :filled(found) and are_peers(fact.cell, Cell(other)) {
-      found != puzzle.solution[fact.cell]
-    }
-  } by {
-    prove not grid.is_wrong_at(puzzle, Cell(other))
-  }
 }
