@@ -1,5 +1,4 @@
 // A solver's grid: the facts that it holds, and its mistakes.
-import arrays
 import ./cells { are_peers, Cell, CellName, Digit, Digits }
 import ./facts { Fact }
 import ./puzzle { Puzzle }
@@ -12,7 +11,7 @@ pub data Grid { squares: [Square; 81] }
 
 // Makes a grid from an upload. It may leave out givens, and a filled cell's marks are dropped.
 pub fn Grid.new(givens: Digits, digits: Digits, candidates: Map<CellName, Marks>) -> Grid {
-  var squares: [Square; 81] = arrays.map(digits.cells, _ => Square.blank)
+  var squares: [Square; 81] = [:blank; 81]
   for cell in 0..81 {
     if (digits.cells[cell] else givens.cells[cell]) is some(digit) {
       squares[cell] = :filled(digit)
@@ -28,13 +27,12 @@ pub fn Grid.new(givens: Digits, digits: Digits, candidates: Map<CellName, Marks>
 pub fn Grid.of_givens(givens: Digits) -> Grid { Grid(givens, givens, Map()) }
 
 pub fn Grid.digits(self) -> Digits {
-  Digits {
-    cells: arrays.map(@squares, square => if square is :filled(digit) {
-      some(digit)
-    } else {
-      none
-    }),
+  var cells: [Digit?; 81] = [none; 81]
+  for cell, square in @squares {
+    if square is :filled(digit) { cells[cell] = digit }
   }
+
+  Digits { cells }
 }
 
 pub fn Grid.candidates(self) -> Map<CellName, Marks> {

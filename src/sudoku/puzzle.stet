@@ -1,5 +1,4 @@
 // A puzzle and its solution.
-import arrays
 import server/store
 import ./cells { are_peers, Cell, Digit, Digits }
 import ./facts { Fact }
@@ -47,7 +46,9 @@ pub fn Puzzle.new(givens: Digits, solved: Digits) -> Puzzle {
 }
 
 pub fn Puzzle.solved(self) -> Digits {
-  Digits { cells: arrays.map(@solution, digit => some(digit)) }
+  var cells: [Digit?; 81] = [none; 81]
+  for cell, digit in @solution { cells[cell] = digit }
+  Digits { cells }
 }
 
 pub fn Puzzle.is_true(self, fact: Fact) -> Bool {
