@@ -31,6 +31,10 @@ pub proof fn following_a_tip_is_safe(puzzle: Puzzle, grid: Grid, tip: Tip, fact:
 }
 
 // Tips that unlock equally many stay in the order that they're given in.
+spec fn ranks_above(a: Entry, b: Entry) -> Bool {
+  a.unlocks > b.unlocks or (a.unlocks == b.unlocks and a.at < b.at)
+}
+
 pub fn Feed.new(puzzle: Puzzle, grid: Grid, tips: [Tip]) -> Feed {
   claim result.status == grid.status(puzzle)
   claim if result.status is :mistake { result.entries.is_empty() }
@@ -47,9 +51,12 @@ pub fn Feed.new(puzzle: Puzzle, grid: Grid, tips: [Tip]) -> Feed {
     entry.unlocks == tips.count(other => is_unlocked(other, grid, tips[entry.at].conclusion))
   }
 
-  claim every i in 1..result.entries.size {
-    result.entries[i - 1].unlocks >= result.entries[i].unlocks
+  claim every j in 0..result.entries.size {
+    every i in 0..j { ranks_above(result.entries[i], result.entries[j]) }
   }
+
+  // No tip is shown twice.
+  claim result.entries.all_distinct(entry => entry.at)
 
   status = grid.status(puzzle)
   if status is :mistake { return Feed { status, entries: [] } }
@@ -67,6 +74,10 @@ pub fn Feed.new(puzzle: Puzzle, grid: Grid, tips: [Tip]) -> Feed {
     invariant every entry in entries {
       entry.at < at
         and entry.unlocks == tips.count(tip => is_unlocked(tip, grid, tips[entry.at].conclusion))
+    }
+
+    invariant every j in 0..entries.size {
+      every i in 0..j { entries[i].at < entries[j].at }
     }
 
     if not gap.is_ready() { continue }
