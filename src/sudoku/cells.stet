@@ -44,6 +44,14 @@ pub Digits is FromText {
   misfit = "must be 81 characters, each 1 to 9, or . or 0 for an empty cell"
 
   fn read(text: Str) -> Digits? {
+    claim (result is not none)
+      == (text.size == 81 and every byte in text.bytes { byte is '.' | '0'..='9' })
+    claim if result is some(digits) {
+      every cell in 0..81 {
+        (digits.cells[cell] else 0) == if text[cell] == '.' { 0 } else { text[cell] - '0' }
+      }
+    }
+
     if text.size != 81 { return none }
     var cells: [Digit?; 81] = [none; 81]
     for cell, byte in text.bytes {

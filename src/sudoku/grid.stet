@@ -9,8 +9,21 @@ pub type Square = filled(Digit) | penciled(Marks) | blank
 
 pub data Grid { squares: [Square; 81] }
 
-// Makes a grid from an upload. It may leave out givens, and a filled cell's marks are dropped.
+// What an upload says of one cell. It may leave out a given, and a filled cell's marks are dropped.
+spec fn uploaded_square(given: Digit?, entered: Digit?, marks: Marks?) -> Square {
+  match (entered, given, marks) {
+    (some(digit), _, _) | (none, some(digit), _) => :filled(digit)
+    (none, none, some(penciled)) if penciled.size > 0 => :penciled(penciled)
+    else => :blank
+  }
+}
+
 pub fn Grid.new(givens: Digits, digits: Digits, candidates: Map<CellName, Marks>) -> Grid {
+  claim every cell: Cell {
+    result.squares[cell]
+      == uploaded_square(givens.cells[cell], digits.cells[cell], candidates.get(CellName { cell }))
+  }
+
   var squares: [Square; 81] = [:blank; 81]
   for cell in 0..81 {
     if (digits.cells[cell] else givens.cells[cell]) is some(digit) {
@@ -24,9 +37,19 @@ pub fn Grid.new(givens: Digits, digits: Digits, candidates: Map<CellName, Marks>
   Grid { squares }
 }
 
-pub fn Grid.of_givens(givens: Digits) -> Grid { Grid(givens, givens, Map()) }
+pub fn Grid.of_givens(givens: Digits) -> Grid {
+  claim every cell: Cell {
+    result.squares[cell] == if givens.cells[cell] is some(digit) { :filled(digit) } else { :blank }
+  }
+
+  Grid(givens, givens, Map())
+}
 
 pub fn Grid.digits(self) -> Digits {
+  claim every cell: Cell {
+    result.cells[cell] == if @squares[cell] is :filled(digit) { some(digit) } else { none }
+  }
+
   var cells: [Digit?; 81] = [none; 81]
   for cell, square in @squares {
     if square is :filled(digit) { cells[cell] = digit }
@@ -36,8 +59,21 @@ pub fn Grid.digits(self) -> Digits {
 }
 
 pub fn Grid.candidates(self) -> Map<CellName, Marks> {
+  claim every name: CellName {
+    result.get(name) == if @squares[name.cell] is :penciled(marks) { some(marks) } else { none }
+  }
+
   var found = Map<CellName, Marks>()
   for cell, square in @squares {
+    invariant every name: CellName {
+      found.get(name)
+        == if name.cell < cell and @squares[name.cell] is :penciled(marks) {
+          some(marks)
+        } else {
+          none
+        }
+    }
+
     if square is :penciled(marks) { found[CellName { cell: Cell(cell) }] = marks }
   }
 
@@ -73,6 +109,7 @@ pub type Status = mistake | in_progress | solved
 pub fn Grid.status(self, puzzle: Puzzle) -> Status {
   // A solver is told of a mistake exactly when their grid holds something that's false.
   claim (result is :mistake) == any fact: Fact { @holds(fact) and not puzzle.is_true(fact) }
+  claim (result is :mistake) == any cell: Cell { @is_wrong_at(puzzle, cell) }
   claim (result is :solved)
     == every cell in 0..81 { @squares[cell] == :filled(puzzle.solution[cell]) }
 
@@ -89,4 +126,22 @@ pub fn Grid.status(self, puzzle: Puzzle) -> Status {
   }
 
   if @squares.all(square => square is :filled(_)) { :solved } else { :in_progress }
+}
+
+// An upload is called a mistake exactly when something that the solver sent is wrong: a digit, or
+// the candidates of an empty cell.
+pub proof fn only_what_was_sent_is_judged(
+  puzzle: Puzzle,
+  digits: Digits,
+  candidates: Map<CellName, Marks>,
+) {
+  claim (Grid(puzzle.givens, digits, candidates).status(puzzle) is :mistake) == any cell: Cell {
+    match digits.cells[cell] {
+      some(digit) => digit != puzzle.solution[cell]
+      none => puzzle.givens.cells[cell] is none
+        and candidates.get(CellName { cell }) is some(marks)
+        and not marks.is_empty()
+        and not marks.has(puzzle.solution[cell])
+    }
+  }
 }
