@@ -12,6 +12,11 @@ pub fn box_of(cell: Cell) -> Int { row_of(cell) / 3 * 3 + column_of(cell) / 3 }
 
 // Peers are two cells in the same row, column or box, which therefore can't hold the same digit.
 pub fn are_peers(a: Cell, b: Cell) -> Bool {
+  // Three rows make a band of 27 cells, and the boxes cut each band after every third column.
+  claim result
+    == (a != b
+      and (a / 9 == b / 9 or a % 9 == b % 9 or (a / 27 == b / 27 and a % 9 / 3 == b % 9 / 3)))
+
   a != b and (row_of(a) == row_of(b) or column_of(a) == column_of(b) or box_of(a) == box_of(b))
 }
 

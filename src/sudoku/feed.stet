@@ -1,5 +1,6 @@
 // Which tips a reader is shown, and in what order.
 import ./facts { Fact }
+import ./following { follow, writing_adds_what_is_implied }
 import ./grid { Grid, Status }
 import ./known { Known }
 import ./puzzle { Puzzle }
@@ -24,10 +25,25 @@ spec fn is_unlocked(tip: Tip, grid: Grid, step: Fact) -> Bool {
     and every premise in tip.premises { holds_after(grid, step, premise) }
 }
 
+// So what a tip is said to unlock is just what newly appears for a reader who follows it.
+pub proof fn unlocked_tips_appear(puzzle: Puzzle, grid: Grid, followed: Tip, other: Tip) {
+  require grid.status(puzzle) is not :mistake, followed.agrees_with(puzzle)
+  claim is_unlocked(other, grid, followed.conclusion)
+    == (not is_usable(other, grid) and is_usable(other, follow(grid, followed.conclusion)))
+
+  writing_adds_what_is_implied(puzzle, grid, followed.conclusion)
+}
+
 // Following a tip that agrees with the solution never makes a correct grid hold anything false.
 pub proof fn following_a_tip_is_safe(puzzle: Puzzle, grid: Grid, tip: Tip, fact: Fact) {
   require grid.status(puzzle) is not :mistake, tip.agrees_with(puzzle)
   claim if holds_after(grid, tip.conclusion, fact) { puzzle.is_true(fact) }
+  claim follow(grid, tip.conclusion).status(puzzle) is not :mistake
+
+  // And the tip is then done with.
+  claim not is_usable(tip, follow(grid, tip.conclusion))
+
+  writing_adds_what_is_implied(puzzle, grid, tip.conclusion)
 }
 
 // Tips that unlock equally many stay in the order that they're given in.
@@ -63,6 +79,7 @@ pub fn Feed.new(puzzle: Puzzle, grid: Grid, tips: [Tip]) -> Feed {
 
   known = Known(grid)
   gaps = tips.map(tip => Gap(tip, known))
+  prove every i in 0..tips.size { gaps[i].is_ready() == is_usable(tips[i], grid) }
 
   // Many tips can share a conclusion, and so a count.
   var counts = Map<Fact, Size>(), entries = List<Entry>()
@@ -74,6 +91,12 @@ pub fn Feed.new(puzzle: Puzzle, grid: Grid, tips: [Tip]) -> Feed {
     invariant every entry in entries {
       entry.at < at
         and entry.unlocks == tips.count(tip => is_unlocked(tip, grid, tips[entry.at].conclusion))
+    }
+
+    invariant every done in 0..at {
+      if gaps[done].is_ready() {
+        any entry in entries { entry.at == done }
+      }
     }
 
     invariant every j in 0..entries.size {

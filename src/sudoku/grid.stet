@@ -80,8 +80,24 @@ pub fn Grid.candidates(self) -> Map<CellName, Marks> {
   found
 }
 
-// Marks are taken at their word. A cell that has none has ruled out just its peers' digits.
+// Whether the grid leaves a digit possible in a cell. Marks are taken at their word, and a cell
+// that has none has ruled out just its peers' digits.
+pub spec fn Grid.allows(self, cell: Cell, digit: Digit) -> Bool {
+  match @squares[cell] {
+    :filled(entered) => entered == digit
+    :penciled(marks) => marks.has(digit)
+    :blank => every peer: Cell {
+      if are_peers(cell, peer) { @squares[peer] != :filled(digit) }
+    }
+  }
+}
+
 pub fn Grid.holds(self, fact: Fact) -> Bool {
+  claim result == match fact.kind {
+    :placed => @squares[fact.cell] == :filled(fact.digit)
+    :ruled_out => not @allows(fact.cell, fact.digit)
+  }
+
   match @squares[fact.cell] {
     :filled(digit) => (fact.kind is :placed) == (digit == fact.digit)
     :penciled(marks) => fact.kind is :ruled_out and not marks.has(fact.digit)
