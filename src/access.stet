@@ -9,7 +9,7 @@ import ./roles { Role }
 import ./state { PostedPuzzle, PostedTip, State }
 import ./sudoku/attempt { Attempt }
 import ./sudoku/cells { Digits }
-import ./sudoku/feed { Feed, is_usable }
+import ./sudoku/feed { Feed, is_unlocked, is_usable }
 import ./sudoku/grid { Grid, Status }
 import ./sudoku/puzzle { Puzzle }
 import ./sudoku/stall { Standing }
@@ -27,6 +27,8 @@ fn is_coach(teammate: Teammate) -> Bool { teammate.caller.role >= Role.coach.ran
 
 // Reads any row. It's private, so that each function below decides what its caller gets of one.
 fn open<T>(stored: Private<T>) -> read T {
+  claim never panics
+
   stored.read(private_rows.read_as(stored.owner)) else panic("a row's owner can read it")
 }
 
@@ -45,7 +47,55 @@ pub fn puzzle_for(state: State, reader: Teammate, id: Str) -> VisiblePuzzle {
   read_puzzle(reader, error.found(state.puzzles.get(id)))
 }
 
-fn find_puzzle(state: State, id: Str) -> Puzzle { open(error.found(state.puzzles.get(id))).puzzle }
+fn find_puzzle(state: State, id: Str) -> Puzzle {
+  claim if state.puzzles.row(id) is some(stored) {
+    succeeds and result == open(stored).puzzle
+  } else {
+    fails
+  }
+
+  open(error.found(state.puzzles.get(id))).puzzle
+}
+
+type TipRow = ((Text, Text), Private<PostedTip>)
+
+spec fn stored_tips(state: State, puzzle_id: Str) -> [TipRow] {
+  state.tips.entries().filter(((key, _)) => key.0 == puzzle_id)
+}
+
+// Ids rise with time, so the oldest tip comes first.
+fn find_tips(state: State, puzzle_id: Str) -> List<TipRow> {
+  claim every (key, stored) in result {
+    key.0 == puzzle_id and identical(state.tips.row(key), some(stored))
+  }
+
+  claim every id: Text {
+    if state.tips.row((puzzle_id, id)) is not none {
+      any (key, _) in result { key.1 == id }
+    }
+  }
+
+  claim every j in 0..result.size {
+    every i in 0..j { result[i].0.1 < result[j].0.1 }
+  }
+
+  claim identical(result, stored_tips(state, puzzle_id))
+
+  rows = state.tips.all().under(puzzle_id).to_list()
+  spec expected = stored_tips(state, puzzle_id)
+  prove rows.strictly_sorted((a, b) => a.0.1 < b.0.1)
+  prove expected.strictly_sorted((a, b) => a.0.1 < b.0.1)
+  prove every row in rows {
+    any other in expected { identical(row, other) }
+  }
+
+  prove every row in expected {
+    any other in rows { identical(row, other) }
+  }
+
+  proof same_members_sorted(rows, expected, (a, b) => a.0.1 < b.0.1)
+  rows
+}
 
 pub fn agrees_with_solution(state: State, puzzle_id: Str, tip: Tip) -> Bool {
   tip.agrees_with(find_puzzle(state, puzzle_id))
@@ -66,6 +116,17 @@ pub fn read_tip(reader: Teammate, stored: Private<PostedTip>) -> PostedTip? {
 
 // Someone who hasn't uploaded a grid has just the givens.
 pub fn own_grid(state: State, reader: Teammate, puzzle_id: Str) -> (Grid, Status) {
+  claim fails == (state.puzzles.row(puzzle_id) is none)
+  claim if state.puzzles.row(puzzle_id) is some(posted) {
+    puzzle = open(posted).puzzle
+    succeeds
+      and result.1 == result.0.status(puzzle)
+      and result.0 == match state.grids.row((puzzle_id, reader.caller.id)) {
+        some(uploaded) => open(uploaded).grid
+        none => Grid.of_givens(puzzle.givens)
+      }
+  }
+
   puzzle = find_puzzle(state, puzzle_id)
   grid = match state.grids.get((puzzle_id, reader.caller.id)) {
     some(stored) => open(stored).grid
@@ -91,14 +152,55 @@ pub data FeedItem { id: Text, author_id: Text, posted: PostedTip, unlocks: Size 
 
 // This is the only way in which a solver gets someone else's tip.
 pub fn feed_for(state: State, reader: Teammate, puzzle_id: Str) -> (Status, List<FeedItem>) {
+  claim fails == (state.puzzles.row(puzzle_id) is none)
+  claim if succeeds { result.0 == own_grid(state, reader, puzzle_id).1 }
+  claim if succeeds and result.0 is :mistake { result.1.is_empty() }
+
+  // Each item is one of this puzzle's tips, which the reader can use.
+  claim if succeeds {
+    (grid, _) = own_grid(state, reader, puzzle_id)
+    every item in result.1 {
+      state.tips.row((puzzle_id, item.id)) is some(stored)
+        and item.author_id == stored.owner
+        and item.posted == open(stored)
+        and is_usable(item.posted.tip, grid)
+    }
+  }
+
+  // No usable tip is left out.
   claim if succeeds {
     (grid, status) = own_grid(state, reader, puzzle_id)
-    result.0 == status
-      and every item in result.1 { status is not :mistake and is_usable(item.posted.tip, grid) }
+    status is :mistake or every id: Text {
+      if state.tips.row((puzzle_id, id)) is some(stored) and is_usable(open(stored).tip, grid) {
+        any item in result.1 { item.id == id }
+      }
+    }
+  }
+
+  // Each count is over all of this puzzle's tips.
+  claim if succeeds {
+    (grid, _) = own_grid(state, reader, puzzle_id)
+    every item in result.1 {
+      item.unlocks == stored_tips(state, puzzle_id).count(((_, other)) => {
+        is_unlocked(open(other).tip, grid, item.posted.tip.conclusion)
+      })
+    }
+  }
+
+  // The most unlocks come first, then the oldest, and no tip comes twice.
+  claim if succeeds {
+    every j in 0..result.1.size {
+      every i in 0..j {
+        (earlier, later) = (result.1[i], result.1[j])
+        earlier.id != later.id
+          and (earlier.unlocks > later.unlocks
+            or (earlier.unlocks == later.unlocks and earlier.id < later.id))
+      }
+    }
   }
 
   (grid, _) = own_grid(state, reader, puzzle_id)
-  rows = state.tips.all().under(puzzle_id).to_list()
+  rows = find_tips(state, puzzle_id)
   feed = Feed(find_puzzle(state, puzzle_id), grid, rows.map(((_, stored)) => open(stored).tip))
   items = feed.entries.map(entry => {
     ((_, id), stored) = rows[entry.at]

@@ -19,7 +19,7 @@ spec fn holds_after(grid: Grid, step: Fact, fact: Fact) -> Bool {
 }
 
 // A tip that isn't usable now, and will be once `step` is written into the grid.
-spec fn is_unlocked(tip: Tip, grid: Grid, step: Fact) -> Bool {
+pub spec fn is_unlocked(tip: Tip, grid: Grid, step: Fact) -> Bool {
   not is_usable(tip, grid)
     and not holds_after(grid, step, tip.conclusion)
     and every premise in tip.premises { holds_after(grid, step, premise) }
