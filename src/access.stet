@@ -44,6 +44,9 @@ pub fn read_puzzle(reader: Teammate, stored: Private<PostedPuzzle>) -> VisiblePu
 }
 
 pub fn puzzle_for(state: State, reader: Teammate, id: Str) -> VisiblePuzzle {
+  claim fails == (state.puzzles.row(id) is none)
+  claim if succeeds { result.givens == find_puzzle(state, id).givens }
+
   read_puzzle(reader, error.found(state.puzzles.get(id)))
 }
 

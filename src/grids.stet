@@ -2,6 +2,7 @@
 import json { Json }
 import server/http { Request, Response }
 import server/private_rows { Private }
+import server/saved_state { Tx }
 import server/verbs { Verbs }
 import ./access { Teammate }
 import ./state { database, State }
@@ -13,23 +14,42 @@ pub fn add_routes(edit router: http.Router<Text>) {
   router.read("GET /puzzles/:id/grid", show)
 }
 
-data GridResponse is Json { status: Status, digits: Digits, candidates: Map<CellName, Marks> }
+pub data GridResponse is Json { status: Status, digits: Digits, candidates: Map<CellName, Marks> }
 
-fn describe(state: State, reader: Teammate, id: Str) -> GridResponse {
+pub fn describe(state: State, reader: Teammate, id: Str) -> GridResponse {
+  claim if succeeds {
+    (grid, status) = access.own_grid(state, reader, id)
+    result.status == status
+      and result.digits == grid.digits()
+      and result.candidates == grid.candidates()
+  }
+
   (grid, status) = access.own_grid(state, reader, id)
   GridResponse { status, digits: grid.digits(), candidates: grid.candidates() }
 }
 
-data Upload is Json { digits: Digits, candidates: Map<CellName, Marks> = Map() }
+pub data Upload is Json { digits: Digits, candidates: Map<CellName, Marks> = Map() }
 
-// A grid with a mistake is saved like any other, since that's what stops its owner's tips.
 fn upload(teammate: Teammate, request: Request, id: Str, new: Upload) -> Response {
   database.write(request, teammate.caller, (state, tx) => {
-    grid = Grid(access.puzzle_for(state, teammate, id).givens, new.digits, new.candidates)
-    attempt = access.next_attempt(state, teammate, id, grid, tx.now)
-    state.grids.put((id, tx.user_id), Private(tx.user_id, attempt))
+    save(edit state, tx, teammate, id, new)
     http.json_of(200, describe(state, teammate, id))
   })
+}
+
+// A grid with a mistake is saved like any other, since that's what stops its owner's tips.
+pub fn save(edit state: State, tx: Tx, teammate: Teammate, id: Str, new: Upload) {
+  claim fails == ((old state).puzzles.row(id) is none)
+
+  // It's the grid that they're judged by from now on.
+  claim if succeeds and tx.user_id == teammate.caller.id {
+    access.own_grid(state, teammate, id).0
+      == Grid(access.puzzle_for(state, teammate, id).givens, new.digits, new.candidates)
+  }
+
+  grid = Grid(access.puzzle_for(state, teammate, id).givens, new.digits, new.candidates)
+  attempt = access.next_attempt(state, teammate, id, grid, tx.now)
+  state.grids.put((id, tx.user_id), Private(tx.user_id, attempt))
 }
 
 fn show(reader: Teammate, id: Str) -> GridResponse { describe(database.state(), reader, id) }
