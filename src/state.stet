@@ -63,6 +63,22 @@ pub fn State.remove_member(edit self, edit tx: Tx, _member_id: Str) {
   for key in @grids.all_with_key(it => it.member, tx.user_id).keys() { @grids.remove(key) }
 }
 
+// The rules only look at the rows that a change touches. This is about all the tips, however old.
+spec fn State.has_only_true_tips(self) -> Bool {
+  every puzzle_id: Text {
+    every id: Text {
+      if @tips.row((puzzle_id, id)) is some(stored_tip) {
+        @puzzles.row(puzzle_id) is some(stored_puzzle)
+          and stored_tip.read(private_rows.read_as(stored_tip.owner)) is some(posted_tip)
+          and stored_puzzle.read(private_rows.read_as(stored_puzzle.owner)) is some(posted)
+          and posted_tip.tip.agrees_with(posted.puzzle)
+      }
+    }
+  }
+}
+
+pub proof fn a_new_server_has_only_true_tips() { claim State {}.has_only_true_tips() }
+
 pub State is saved_state.Stored {
   keeps_members = true
 
@@ -76,7 +92,8 @@ pub State is saved_state.Stored {
 
     // Tips are checked against the solution once, as they're posted.
     is_unedited = puzzles.all_changes(before.puzzles, (_, was, now) => was is none or now is none)
-    tx.guard_rule("a puzzle is never edited", is_unedited)
+    kept_is_unedited = tx.keeps_rule("a puzzle is never edited", is_unedited)
+    proved require kept_is_unedited
 
     tx.guard_rule(
       "there are at most 5,000 puzzles",
@@ -128,6 +145,11 @@ pub State is saved_state.Stored {
       now is not none or (tips.count_under(id) == 0 and grids.count_under(id) == 0)
     })
 
-    tx.guard_rule("a removed puzzle leaves nothing behind", nothing_left)
+    kept_nothing_left = tx.keeps_rule("a removed puzzle leaves nothing behind", nothing_left)
+    proved require kept_nothing_left
+
+    if not tx.skips_proof {
+      proved require if before.has_only_true_tips() { after.has_only_true_tips() }
+    }
   }
 }
