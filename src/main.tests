@@ -4,6 +4,7 @@ import tasks
 import server/access_test { Customer }
 import server/request_search
 import server/scenarios { anonymous, day, kill, start, wait }
+import server/two_worlds
 import ./clients {
   admit, feed_of, upload, new_puzzle, post_tip, log_in, set_role, post_puzzle, puzzle_body,
   server_settings, sign_up,
@@ -310,6 +311,73 @@ test "those who have left the team aren't in the report" {
     for solver in [ann, bo] { _ = upload(solver, puzzle, "") }
     expect set_role(head, ann, "outsider").status() == 200 and bo.delete("/me").status() == 204
     expect head.get("{puzzle}/stalls").int_at("solvers.size") == 0
+  })
+}
+
+// Secrets
+
+test "a solver can't tell whether someone else has a grid, or what's in it" {
+  set_time_limit(5m)
+  is_first_upload = each(true, false)
+  two_worlds.run(with_server, worlds => {
+    head = log_in("head")
+    (ann, bo, outsider) = (admit(head, "ann"), admit(head, "bo"), sign_up("zed"))
+    puzzle = new_puzzle(head)
+    _ = post_tip(ann, puzzle, "", "r1c3=4")
+    _ = post_tip(bo, puzzle, "r1c3=4", "r1c4=6")
+    outsiders = [bo, outsider, anonymous()]
+    if is_first_upload {
+      _ = worlds.secretly(owner: ann, outsiders, () => upload(ann, puzzle, "r1c3=4 r1c4:26"))
+    } else {
+      _ = worlds.secretly_either(
+        owner: ann,
+        outsiders,
+        first: () => upload(ann, puzzle, "r1c3=4 r1c4:26"),
+        second: () => upload(ann, puzzle, "r1c3=2"),
+      )
+    }
+
+    // Bo has no grid at first, and then the one that Ann may have.
+    _ = feed_of(bo, puzzle)
+    _ = upload(bo, puzzle, "r1c3=4 r1c4:26")
+    _ = post_tip(bo, puzzle, "r1c3=4", "r1c6=8")
+    worlds.also_get(["{puzzle}/feed?limit=1", "{puzzle}/tips?limit=1"])
+  })
+}
+
+test "an outsider can't tell that there's a puzzle" {
+  set_time_limit(5m)
+  two_worlds.run(with_server, worlds => {
+    head = log_in("head")
+    dismissed = admit(head, "ann")
+    expect set_role(head, dismissed, "outsider").status() == 200
+    outsiders = [dismissed, sign_up("zed"), anonymous()]
+    id = worlds.secretly(owner: head, outsiders, () => post_puzzle(head)).text_at("id")
+    for outsider in outsiders {
+      _ = post_tip(outsider, "/puzzles/{id}", "", "r1c3=2")
+      _ = upload(outsider, "/puzzles/{id}", "r1c3=2")
+    }
+  })
+}
+
+// The givens settle the solution, so two worlds can't differ in that alone.
+test "a solver is told the same of any mistake, and of any false tip" {
+  with_server(() => {
+    head = log_in("head")
+    (ann, puzzle) = (admit(head, "ann"), new_puzzle(head))
+    _ = post_tip(head, puzzle, "", "r1c3=4")
+    feeds = ["r1c3=2", "r9c1=1", "r1c3:12", "r1c1=1", "r1c3=1 r1c4=2"].map(entries => {
+      _ = upload(ann, puzzle, entries)
+      ann.get("{puzzle}/feed").body
+    })
+
+    refusals = [
+      ("", "r1c3=2"),
+      ("", "r9c1<>3"),
+      ("r1c4=2", "r1c3=4"),
+      ("r1c4=2 r1c6=2", "r1c3=1"),
+    ].map(((premises, conclusion)) => post_tip(ann, puzzle, premises, conclusion).body)
+    expect Set.of(feeds).size == 1 and Set.of(refusals).size == 1
   })
 }
 
