@@ -47,6 +47,12 @@ pub fn save(edit state: State, tx: Tx, teammate: Teammate, id: Str, new: Upload)
       == Grid(access.puzzle_for(state, teammate, id).givens, new.digits, new.candidates)
   }
 
+  // Nothing else is saved, which could give the grid away.
+  claim identical(state, State { ..old state, grids: state.grids })
+  claim if succeeds {
+    state.grids.differs_only_at((old state).grids, (id, tx.user_id))
+  }
+
   grid = Grid(access.puzzle_for(state, teammate, id).givens, new.digits, new.candidates)
   attempt = access.next_attempt(state, teammate, id, grid, tx.now)
   state.grids.put((id, tx.user_id), Private(tx.user_id, attempt))

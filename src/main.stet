@@ -15,6 +15,7 @@ import ./access
 import ./accounts
 import ./feeds
 import ./grids
+import ./privacy
 import ./puzzles
 import ./roles { Role }
 import ./stalls

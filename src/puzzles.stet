@@ -6,7 +6,7 @@ import server/private_rows { Private }
 import server/verbs { Verbs }
 import ./access { Coach, Teammate, VisiblePuzzle }
 import ./paging { PageQuery }
-import ./state { database, PostedPuzzle, Title }
+import ./state { database, PostedPuzzle, State, Title }
 import ./sudoku/cells { Digits }
 import ./sudoku/puzzle { Flaw, Puzzle }
 import ./sudoku/uniqueness
@@ -18,7 +18,7 @@ pub fn add_routes(edit router: http.Router<Text>) {
   router.write("DELETE /puzzles/:id", delete)
 }
 
-data PuzzleResponse is Json {
+pub data PuzzleResponse is Json {
   id: Text,
   title: Text,
   givens: Digits,
@@ -58,22 +58,26 @@ fn refusal(flaw: Flaw) -> error.Error {
   }
 }
 
-data PuzzlesResponse { puzzles: List<PuzzleResponse>, next: Text? }
-PuzzlesResponse is Json { writes_null = true }
+pub data PuzzlesResponse { puzzles: List<PuzzleResponse>, next: Text? }
+pub PuzzlesResponse is Json { writes_null = true }
 
-// Ids rise with time, so the newest puzzle comes first.
 fn list(reader: Teammate, request: Request, query: PageQuery) -> PuzzlesResponse {
-  database.read(request, state => {
-    page = state.puzzles.all().reversed().page(query.from, query.limit, (id, stored) => {
-      describe(id, access.read_puzzle(reader, stored))
-    })
-
-    PuzzlesResponse { puzzles: page.items, next: page.next }
-  })
+  database.read(request, state => page_for(state, reader, query))
 }
 
-fn show(reader: Teammate, id: Str) -> PuzzleResponse {
-  describe(id, access.puzzle_for(database.state(), reader, id))
+// Ids rise with time, so the newest puzzle comes first.
+pub fn page_for(state: State, reader: Teammate, query: PageQuery) -> PuzzlesResponse {
+  page = state.puzzles.all().reversed().page(query.from, query.limit, (id, stored) => {
+    describe(id, access.read_puzzle(reader, stored))
+  })
+
+  PuzzlesResponse { puzzles: page.items, next: page.next }
+}
+
+fn show(reader: Teammate, id: Str) -> PuzzleResponse { find(database.state(), reader, id) }
+
+pub fn find(state: State, reader: Teammate, id: Str) -> PuzzleResponse {
+  describe(id, access.puzzle_for(state, reader, id))
 }
 
 fn delete(coach: Coach, request: Request, id: Str) -> Response {

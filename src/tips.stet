@@ -4,10 +4,11 @@ import json { Json }
 import server/http { Created, Reply, Request, Response }
 import server/members { Members }
 import server/private_rows { Private }
+import server/saved_state { Tx }
 import server/verbs { Verbs }
 import ./access { Teammate }
 import ./paging { PageQuery }
-import ./state { database, Explanation, PostedTip }
+import ./state { database, Explanation, PostedTip, State }
 import ./sudoku/facts { Fact }
 import ./sudoku/tip { Premises, Tip }
 
@@ -34,44 +35,60 @@ pub fn describe(people: Members, id: Str, author_id: Str, posted: PostedTip) -> 
   TipResponse { id, author: people.get(author_id)?.name, premises, conclusion, text, posted_at }
 }
 
-data NewTip is Json { premises: Premises, conclusion: Fact, text: Explanation = "" }
+pub data NewTip is Json { premises: Premises, conclusion: Fact, text: Explanation = "" }
 
 fn post(author: Teammate, request: Request, id: Str, new: NewTip) -> Response {
   database.write(request, author.caller, (state, tx) => {
-    tip = Tip { premises: new.premises, conclusion: new.conclusion }
-
-    // Saying which fact is false would give away more of the solution.
-    if not access.agrees_with_solution(state, id, tip) {
-      fail error.new(422, "The tip contradicts the solution.", code: "contradicts_solution")
-    }
-
     tip_id = tx.new_id()
-    posted = PostedTip { tip, text: new.text, posted_at: tx.now }
-    state.tips.insert((id, tip_id), Private(tx.user_id, posted))
-    Created(describe(tx.members, tip_id, tx.user_id, posted)).respond()
+    Created(save(edit state, tx, id, tip_id, new)).respond()
   })
 }
 
-data TipsResponse { tips: List<TipResponse>, next: Text? }
-TipsResponse is Json { writes_null = true }
+pub fn save(edit state: State, tx: Tx, id: Str, tip_id: Str, new: NewTip) -> TipResponse {
+  tip = Tip { premises: new.premises, conclusion: new.conclusion }
+
+  // Saying which fact is false would give away more of the solution.
+  if not access.agrees_with_solution(state, id, tip) {
+    fail error.new(422, "The tip contradicts the solution.", code: "contradicts_solution")
+  }
+
+  posted = PostedTip { tip, text: new.text, posted_at: tx.now }
+  state.tips.insert((id, tip_id), Private(tx.user_id, posted))
+  describe(tx.members, tip_id, tx.user_id, posted)
+}
+
+pub data TipsResponse { tips: List<TipResponse>, next: Text? }
+pub TipsResponse is Json { writes_null = true }
 
 fn list(reader: Teammate, request: Request, id: Str, query: PageQuery) -> TipsResponse {
   people = database.members()
-  database.read(request, state => {
-    if not state.puzzles.has(id) { fail error.not_found() }
-    page = state.tips.all().under(id).page(query.from, query.limit, ((_, tip_id), stored) => {
-      describe(people, tip_id, stored.owner, try access.read_tip(reader, stored))
-    })
+  database.read(request, state => page_for(state, people, reader, id, query))
+}
 
-    TipsResponse { tips: page.items, next: page.next }
+pub fn page_for(
+  state: State,
+  people: Members,
+  reader: Teammate,
+  id: Str,
+  query: PageQuery,
+) -> TipsResponse {
+  if not state.puzzles.has(id) { fail error.not_found() }
+  page = state.tips.all().under(id).page(query.from, query.limit, ((_, tip_id), stored) => {
+    describe(people, tip_id, stored.owner, try access.read_tip(reader, stored))
   })
+
+  TipsResponse { tips: page.items, next: page.next }
 }
 
 fn delete(teammate: Teammate, request: Request, id: Str, tip_id: Str) -> Response {
   database.write(request, teammate.caller, (state, _) => {
-    stored = error.found(state.tips.get((id, tip_id)))
-    if not access.manages_tip(teammate, stored) { fail error.forbidden() }
-    state.tips.remove((id, tip_id))
+    remove(edit state, teammate, id, tip_id)
     http.empty(204)
   })
+}
+
+pub fn remove(edit state: State, teammate: Teammate, id: Str, tip_id: Str) {
+  stored = error.found(state.tips.get((id, tip_id)))
+  if not access.manages_tip(teammate, stored) { fail error.forbidden() }
+  state.tips.remove((id, tip_id))
 }

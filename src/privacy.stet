@@ -1,0 +1,84 @@
+// Proves that a solver's replies don't depend on what's hidden from them. Nothing calls this code.
+// Each proof makes one call on two states that differ only in a secret, and compares the outcomes.
+import error
+import server/saved_state { Tx }
+import ./access { Teammate }
+import ./feeds { FeedQuery, FeedResponse }
+import ./grids { GridResponse, Upload }
+import ./paging { PageQuery }
+import ./puzzles { PuzzleResponse, PuzzlesResponse }
+import ./state { State }
+import ./tips { NewTip, TipResponse, TipsResponse }
+
+// Every route for solvers that uses the stored data, with its inputs. Add a case for each new one.
+pub type Call =
+  | list_puzzles(PageQuery)
+  | show_puzzle(id: Text)
+  | list_tips(id: Text, query: PageQuery)
+  | post_tip(id: Text, tip_id: Text, new: NewTip)
+  | delete_tip(id: Text, tip_id: Text)
+  | show_grid(id: Text)
+  | upload_grid(id: Text, new: Upload)
+  | show_feed(id: Text, query: FeedQuery)
+
+type Outcome =
+  | puzzles(PuzzlesResponse)
+  | puzzle(PuzzleResponse)
+  | tips(TipsResponse)
+  | tip(TipResponse)
+  | grid(GridResponse)
+  | feed(FeedResponse)
+  | deleted
+  | refused(error.Error)
+
+// Does what the call's handler does.
+fn outcome_of(edit state: State, tx: Tx, caller: Teammate, call: Call) -> Outcome {
+  {
+    match call {
+      :list_puzzles(query) => :puzzles(puzzles.page_for(state, caller, query))
+      :show_puzzle(id) => :puzzle(puzzles.find(state, caller, id))
+      :list_tips(id, query) => :tips(tips.page_for(state, tx.members, caller, id, query))
+      :post_tip(id, tip_id, new) => :tip(tips.save(edit state, tx, id, tip_id, new))
+      :delete_tip(id, tip_id) => {
+        tips.remove(edit state, caller, id, tip_id)
+        :deleted
+      }
+      :show_grid(id) => :grid(grids.describe(state, caller, id))
+      :upload_grid(id, new) => {
+        grids.save(edit state, tx, caller, id, new)
+        :grid(grids.describe(state, caller, id))
+      }
+      :show_feed(id, query) => :feed(feeds.page_for(state, tx.members, caller, id, query))
+    }
+  } catch refusal {
+    :refused(refusal)
+  }
+}
+
+// Whether two states have the same puzzles and tips, and the same grids for this one member.
+spec fn differ_only_in_others_grids(first: State, second: State, member: Str) -> Bool {
+  identical(first.puzzles, second.puzzles)
+    and identical(first.tips, second.tips)
+    and every id: Text {
+      identical(first.grids.row((id, member)), second.grids.row((id, member)))
+    }
+}
+
+// Whatever grids other people have, a call gets the same reply or refusal. The states are then
+// still alike, so the same goes for any series of calls.
+pub fn other_grids_change_no_reply(
+  edit first: State,
+  edit second: State,
+  tx: Tx,
+  caller: Teammate,
+  call: Call,
+) -> ProofOnly<Bool> fails nothing {
+  claim if tx.user_id == caller.caller.id
+      and differ_only_in_others_grids(old first, old second, tx.user_id) {
+    result and differ_only_in_others_grids(first, second, tx.user_id)
+  }
+
+  in_first = outcome_of(edit first, tx, caller, call)
+  in_second = outcome_of(edit second, tx, caller, call)
+  proof_only(identical(in_first, in_second))
+}
