@@ -1,13 +1,17 @@
 // Proves that a solver's replies don't depend on what's hidden from them. Nothing calls this code.
 // Each proof makes one call on two states that differ only in a secret, and compares the outcomes.
 import error
+import server/private_rows
 import server/saved_state { Tx }
 import ./access { Teammate }
 import ./feeds { FeedQuery, FeedResponse }
 import ./grids { GridResponse, Upload }
 import ./paging { PageQuery }
 import ./puzzles { PuzzleResponse, PuzzlesResponse }
-import ./state { State }
+import ./roles { Role }
+import ./state { PostedPuzzle, State }
+import ./sudoku/grid { Grid }
+import ./sudoku/tip { Tip }
 import ./tips { NewTip, TipResponse, TipsResponse }
 
 // Every route for solvers that uses the stored data, with its inputs. Add a case for each new one.
@@ -76,6 +80,67 @@ pub fn other_grids_change_no_reply(
   claim if tx.user_id == caller.caller.id
       and differ_only_in_others_grids(old first, old second, tx.user_id) {
     result and differ_only_in_others_grids(first, second, tx.user_id)
+  }
+
+  in_first = outcome_of(edit first, tx, caller, call)
+  in_second = outcome_of(edit second, tx, caller, call)
+  proof_only(identical(in_first, in_second))
+}
+
+spec fn posted(state: State, id: Str) -> PostedPuzzle? {
+  stored = try state.puzzles.row(id)
+  stored.read(private_rows.read_as(stored.owner))
+}
+
+spec fn differ_only_in_solutions(first: State, second: State) -> Bool {
+  identical(first.tips, second.tips) and identical(first.grids, second.grids) and every id: Text {
+    match (posted(first, id), posted(second, id)) {
+      (some(a), some(b)) => {
+        a.title == b.title and a.posted_at == b.posted_at and a.puzzle.givens == b.puzzle.givens
+      }
+      (a, b) => a is none and b is none
+    }
+  }
+}
+
+// The one thing that the rules tell a solver about the solution, in answer to each call: whether
+// their grid has a mistake, or whether their tip is false.
+spec fn is_told_of_error(state: State, member: Str, call: Call) -> Bool {
+  match call {
+    :show_grid(id) | :show_feed(id, _) => {
+      puzzle = posted(state, id)?.puzzle else return false
+      stored = state.grids.row((id, member)) else return false
+      attempt = stored.read(private_rows.read_as(stored.owner)) else return false
+      attempt.grid.status(puzzle) is :mistake
+    }
+    :upload_grid(id, new) => {
+      puzzle = posted(state, id)?.puzzle else return false
+      Grid(puzzle.givens, new.digits, new.candidates).status(puzzle) is :mistake
+    }
+    :post_tip(id, _, new) => {
+      puzzle = posted(state, id)?.puzzle else return false
+      not Tip { premises: new.premises, conclusion: new.conclusion }.agrees_with(puzzle)
+    }
+    :list_puzzles(_) | :show_puzzle(_) | :list_tips(_, _) | :delete_tip(_, _) => false
+  }
+}
+
+// Beyond that yes or no, a solver's reply is the same whatever the solution is. A proof can't
+// follow a walk over two different tables, so `puzzles.page_for` has a claim of its own.
+pub fn solutions_change_no_reply(
+  edit first: State,
+  edit second: State,
+  tx: Tx,
+  caller: Teammate,
+  call: Call,
+) -> ProofOnly<Bool> fails nothing {
+  claim if tx.user_id == caller.caller.id
+      and caller.caller.role < Role.coach.rank
+      and call is not :list_puzzles(_)
+      and differ_only_in_solutions(old first, old second)
+      and is_told_of_error(old first, tx.user_id, call)
+        == is_told_of_error(old second, tx.user_id, call) {
+    result
   }
 
   in_first = outcome_of(edit first, tx, caller, call)

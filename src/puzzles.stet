@@ -67,6 +67,9 @@ fn list(reader: Teammate, request: Request, query: PageQuery) -> PuzzlesResponse
 
 // Ids rise with time, so the newest puzzle comes first.
 pub fn page_for(state: State, reader: Teammate, query: PageQuery) -> PuzzlesResponse {
+  // The list says no more of a puzzle than asking for that one does.
+  claim every listed in result.puzzles { identical(listed, find(state, reader, listed.id)) }
+
   page = state.puzzles.all().reversed().page(query.from, query.limit, (id, stored) => {
     describe(id, access.read_puzzle(reader, stored))
   })

@@ -53,29 +53,35 @@ spec fn ranks_above(a: Entry, b: Entry) -> Bool {
 
 pub fn Feed.new(puzzle: Puzzle, grid: Grid, tips: [Tip]) -> Feed {
   claim result.status == grid.status(puzzle)
-  claim if result.status is :mistake { result.entries.is_empty() }
-  claim every entry in result.entries { entry.at < tips.size and is_usable(tips[entry.at], grid) }
-  claim if result.status is not :mistake {
-    every at in 0..tips.size {
-      if is_usable(tips[at], grid) {
-        any entry in result.entries { entry.at == at }
-      }
+  claim if result.status is :mistake {
+    result.entries.is_empty()
+  } else {
+    result.entries == rank_usable(grid, tips)
+  }
+
+  status = grid.status(puzzle)
+  Feed { status, entries: if status is :mistake { [] } else { rank_usable(grid, tips) } }
+}
+
+// This isn't given the puzzle, so neither a count nor the order can give away the solution.
+fn rank_usable(grid: Grid, tips: [Tip]) -> List<Entry> {
+  claim every entry in result { entry.at < tips.size and is_usable(tips[entry.at], grid) }
+  claim every at in 0..tips.size {
+    if is_usable(tips[at], grid) {
+      any entry in result { entry.at == at }
     }
   }
 
-  claim every entry in result.entries {
+  claim every entry in result {
     entry.unlocks == tips.count(other => is_unlocked(other, grid, tips[entry.at].conclusion))
   }
 
-  claim every j in 0..result.entries.size {
-    every i in 0..j { ranks_above(result.entries[i], result.entries[j]) }
+  claim every j in 0..result.size {
+    every i in 0..j { ranks_above(result[i], result[j]) }
   }
 
   // No tip is shown twice.
-  claim result.entries.all_distinct(entry => entry.at)
-
-  status = grid.status(puzzle)
-  if status is :mistake { return Feed { status, entries: [] } }
+  claim result.all_distinct(entry => entry.at)
 
   known = Known(grid)
   gaps = tips.map(tip => Gap(tip, known))
@@ -117,7 +123,7 @@ pub fn Feed.new(puzzle: Puzzle, grid: Grid, tips: [Tip]) -> Feed {
   }
 
   entries.sort_by_int(entry => -entry.unlocks)
-  Feed { status, entries }
+  entries
 }
 
 // What stands between a grid and a tip: the premises that it lacks, or a conclusion that it has.
