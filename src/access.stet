@@ -101,6 +101,8 @@ fn find_tips(state: State, puzzle_id: Str) -> List<TipRow> {
 }
 
 pub fn agrees_with_solution(state: State, puzzle_id: Str, tip: Tip) -> Bool {
+  claim fails == (state.puzzles.row(puzzle_id) is none)
+
   tip.agrees_with(find_puzzle(state, puzzle_id))
 }
 
@@ -110,9 +112,8 @@ pub fn manages_tip(teammate: Teammate, stored: Private<PostedTip>) -> Bool {
 }
 
 pub fn read_tip(reader: Teammate, stored: Private<PostedTip>) -> PostedTip? {
-  claim if result is not none {
-    stored.owner == reader.caller.id or reader.caller.role >= Role.coach.rank
-  }
+  claim (result is not none)
+    == (stored.owner == reader.caller.id or reader.caller.role >= Role.coach.rank)
 
   if manages_tip(reader, stored) { open(stored) } else { none }
 }

@@ -45,6 +45,20 @@ fn post(author: Teammate, request: Request, id: Str, new: NewTip) -> Response {
 }
 
 pub fn save(edit state: State, tx: Tx, id: Str, tip_id: Str, new: NewTip) -> TipResponse {
+  // A true tip isn't refused here, and it's saved as it was sent, under its author's name.
+  claim succeeds
+    == ((old state).puzzles.row(id) is not none and access.agrees_with_solution(old state, id, Tip {
+      premises: new.premises,
+      conclusion: new.conclusion,
+    }))
+
+  claim if succeeds {
+    sent = Tip { premises: new.premises, conclusion: new.conclusion }
+    state.tips.row((id, tip_id))
+        == Private(tx.user_id, PostedTip { tip: sent, text: new.text, posted_at: tx.now })
+      and state.tips.differs_only_at((old state).tips, (id, tip_id))
+  }
+
   tip = Tip { premises: new.premises, conclusion: new.conclusion }
 
   // Saying which fact is false would give away more of the solution.

@@ -20,6 +20,15 @@ pub Puzzle is Equal
 pub type Flaw = solution_has_gap | solution_repeats_digit | given_differs
 
 pub fn Puzzle.new(givens: Digits, solved: Digits) -> Puzzle {
+  // A sound puzzle is never refused.
+  claim succeeds == every a: Cell {
+    solved.cells[a] is not none
+      and (givens.cells[a] is none or givens.cells[a] == solved.cells[a])
+      and every b: Cell {
+        if are_peers(a, b) { solved.cells[a] != solved.cells[b] }
+      }
+  }
+
   claim if succeeds { result.givens == givens }
   claim if succeeds {
     every cell in 0..81 { solved.cells[cell] == result.solution[cell] }
