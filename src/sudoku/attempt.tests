@@ -1,4 +1,6 @@
-import ./samples { make_grid, sample_puzzle }
+import random
+import ./model
+import ./samples { drawn_grid, make_grid, sample_puzzle }
 
 // Uploads these grids a minute apart, and returns the minute of the last one that made progress.
 fn last_progress(uploads: [Str]) -> Int {
@@ -22,4 +24,16 @@ test "the same grid, a mistake or a step that's redone isn't progress" {
 
 test "a mistake doesn't hide the progress that follows it" {
   expect last_progress(["r1c3=2 r1c4=6 r1c6=8", "r1c3=4"]) == 1
+}
+
+test "the last progress agrees with a plain version" (seed: u64) {
+  var rng = random.new(seed), uploads = List<Grid>(), previous: Attempt? = none
+  for minute in 0..5 {
+    grid = drawn_grid(edit rng)
+    uploads.push(grid)
+    attempt = Attempt(sample_puzzle(), previous, grid, Moment.epoch() + 1m * minute)
+    expect attempt.uploaded_at == Moment.epoch() + 1m * minute
+    expect attempt.progressed_at == Moment.epoch() + 1m * model.last_progress(uploads)
+    previous = attempt
+  }
 }

@@ -1,7 +1,7 @@
 import random
-import ./cells { Cell, Digit }
+import ./cells { Digit }
 import ./model
-import ./samples { digits, make_grid, make_tip, sample_puzzle, solution }
+import ./samples { digits, make_grid, make_tip, sample_puzzle, solution, true_fact, true_tip }
 
 fn shown(entries: Str, tips: [Tip]) -> List<Int> {
   Feed(sample_puzzle(), make_grid(entries), tips).entries.map(entry => Int(entry.at))
@@ -49,20 +49,9 @@ test "the tip that unlocks the most comes first, and ties keep their order" {
   expect ranked(make_grid(""), tips) == [(2, 2), (1, 1), (0, 0), (3, 0)]
 }
 
-// A true fact about one of a few cells, so that facts often meet.
-fn true_fact(edit rng: random.Rng) -> Fact {
-  cell = [2, 3, 5, 10, 11, 18, 29, 40][rng.below(8)]
-  right = Digit(solution[cell] - '0')
-  digit = if rng.below(4) == 0 { right } else { Digit(rng.below(9) + 1) }
-  Fact { cell: Cell(cell), kind: if digit == right { :placed } else { :ruled_out }, digit }
-}
-
 test "the feed agrees with a plain version, and following it never makes a mistake" (seed: u64) {
-  var rng = random.new(seed), tips = List<Tip>(), grid = make_grid("")
-  for _ in 0..30 {
-    premises = List.filled_by(rng.below(4), _ => true_fact(edit rng))
-    tips.push(Tip { premises, conclusion: true_fact(edit rng) })
-  }
+  var rng = random.new(seed), grid = make_grid("")
+  tips = List.filled_by(30, _ => true_tip(edit rng))
 
   // Some readers have out-of-date marks, and some a mistake.
   for _ in 0..rng.below(4) {

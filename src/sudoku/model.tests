@@ -1,5 +1,6 @@
-// A slow, plain version of the feed, written from README.md. It shares no logic with the real one,
-// and counts what a tip unlocks by following it on a copy of the grid.
+// Slow, plain versions of the feed and the stall report, written from README.md and NOTES.md. They
+// share no logic with the real ones, and find what a step unlocks by taking it on a copy of the
+// grid.
 import ./cells { Digit }
 import ./facts { Fact }
 import ./grid { Grid }
@@ -74,4 +75,74 @@ pub fn expected_feed(grid: Grid, tips: [Tip]) -> List<(Int, Int)> {
   })
 
   counted.sorted_by(((at, unlocks)) => (-unlocks, at))
+}
+
+// The stall report
+
+// How one solver is doing, with cells as numbers.
+pub data Row {
+  status: Text,
+  stalled: Text?,
+  usable_tips: Int,
+  wrong_cells: List<Int>,
+  open_cells: List<Int>,
+  missing_facts: List<Fact>,
+}
+
+pub fn expected_row(grid: Grid, tips: [Tip], is_idle: Bool) -> Row {
+  cells = List.filled_by(81, cell => cell)
+  wrong_cells = cells.filter(cell => {
+    grid.squares[cell] is not :blank
+      and not possible_digits(grid, cell).has(Digit(solution[cell] - '0'))
+  })
+
+  open_cells = cells.filter(cell => grid.squares[cell] is not :filled(_))
+  var row = Row {
+    status: "in_progress",
+    stalled: none,
+    usable_tips: 0,
+    wrong_cells,
+    open_cells,
+    missing_facts: [],
+  }
+
+  if has_mistake(grid) { return Row { ..row, status: "mistake", stalled: "mistake" } }
+  if open_cells.is_empty() { return Row { ..row, status: "solved" } }
+
+  for tip in tips {
+    [fact] = Set.of(tip.premises.filter(premise => not holds(grid, premise))).keys() else continue
+    if usable_positions(follow(grid, fact), [tip]) == [0] { row.missing_facts.push_unique(fact) }
+  }
+
+  row.usable_tips = usable_positions(grid, tips).size
+  if is_idle { row.stalled = "no_progress" }
+  if row.usable_tips == 0 { row.stalled = "no_tips" }
+  row
+}
+
+// Each item that a stalled solver has, and how many of them have it, in no particular order.
+pub fn expected_counts<T: Key + Copy + Owned>(
+  rows: [Row],
+  items_of: fn(Row) -> List<T>,
+) -> Set<(T, Int)> {
+  lists = rows.filter(row => row.stalled is not none).map(row => items_of(row))
+  Set.of(
+    lists.flat_map(items => items.map(item => (item, Int(lists.count(list => list.has(item))))))
+  )
+}
+
+// Which of a solver's uploads last got them further. The first one starts the clock.
+pub fn last_progress(uploads: [Grid]) -> Int {
+  scores = uploads.map(grid => if has_mistake(grid) { 0 } else { count_held(grid) })
+  scores.find(scores.max() else 0) else 0
+}
+
+fn count_held(grid: Grid) -> Int {
+  var total = 0
+  for cell, square in grid.squares {
+    total += 9 - Set.of(possible_digits(grid, cell)).size
+    if square is :filled(_) { total += 1 }
+  }
+
+  total
 }
