@@ -1,6 +1,7 @@
 // Helpers for the tests that run the real server on a simulated network, disk and clock.
 import json
 import server/scenarios { Reply, TestClient, anonymous, as_user }
+import ./sudoku/grid { Grid }
 import ./sudoku/samples { givens, make_grid, solution }
 
 pub const server_settings: List<Text> = ["COACH_NAME=head", "COACH_PASSWORD=head password"]
@@ -58,7 +59,10 @@ pub fn post_tip(
 
 // The entries are as for `make_grid`.
 pub fn upload(solver: TestClient, puzzle: Str, entries: Str) -> Reply {
-  grid = make_grid(entries)
+  upload_grid(solver, puzzle, make_grid(entries))
+}
+
+pub fn upload_grid(solver: TestClient, puzzle: Str, grid: Grid) -> Reply {
   body = json.object().put("digits", "{grid.digits()}").put("candidates", grid.candidates())
   solver.put("{puzzle}/grid", body.finish())
 }

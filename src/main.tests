@@ -1,16 +1,18 @@
 // These tests run the real server on a simulated network, disk and clock.
 import json
+import random
 import tasks
 import server/access_test { Customer }
 import server/request_search
-import server/scenarios { anonymous, day, kill, start, wait }
+import server/scenarios { Reply, anonymous, day, kill, start, wait }
 import server/two_worlds
 import ./clients {
-  admit, feed_of, upload, new_puzzle, post_tip, log_in, set_role, post_puzzle, puzzle_body,
-  server_settings, sign_up,
+  admit, feed_of, upload, upload_grid, new_puzzle, post_tip, log_in, set_role, post_puzzle,
+  puzzle_body, server_settings, sign_up,
 }
+import ./sudoku/grid { Grid }
 import ./sudoku/model
-import ./sudoku/samples { givens, make_grid, make_tip, solution }
+import ./sudoku/samples { drawn_grid, givens, make_grid, make_tip, solution, true_tip }
 import ./sudoku/tip { Tip }
 
 with scenarios
@@ -482,6 +484,93 @@ test "the server's feed agrees with a plain version" (actions: Actions) {
         expect feed.text_at("tips.{place}.id") == ids[at]
         expect feed.int_at("tips.{place}.unlocks") == unlocks
       }
+    }
+  })
+}
+
+// What the plain version knows of one solver: each grid that they uploaded, and when.
+data Solver { name: Text, uploads: List<(Grid, Moment)> = [], is_on_team: Bool = true }
+
+fn Solver.progressed_at(self) -> Moment {
+  @uploads[model.last_progress(@uploads.map(((grid, _)) => grid))].1
+}
+
+fn cell_name(cell: Int) -> Text { "r{cell / 9 + 1}c{cell % 9 + 1}" }
+
+fn expect_counts(report: Reply, list: Str, field: Str, expected: Set<(Text, Int)>) {
+  counts = List.filled_by(report.int_at("{list}.size"), at => {
+    (report.text_at("{list}.{at}.{field}"), report.int_at("{list}.{at}.solvers"))
+  })
+
+  expect Set.of(counts) == expected and counts.size == expected.size
+  expect counts.map(((_, count)) => -count).is_sorted()
+}
+
+fn expect_report(report: Reply, solvers: [Solver], posted: [Tip]) {
+  var listed = solvers.filter_map(solver => {
+    (grid, _) = try solver.uploads.last()
+    if not solver.is_on_team { return none }
+    row = model.expected_row(grid, posted, is_idle: Clock.now() - solver.progressed_at() >= 10m)
+    (solver, grid, row)
+  })
+
+  listed.sort_by(((solver, _, row)) => (row.stalled is none, solver.progressed_at()))
+  expect report.int_at("solvers.size") == listed.size
+  for at, (solver, grid, row) in listed {
+    expect report.text_at("solvers.{at}.name") == solver.name
+    expect report.text_at("solvers.{at}.status") == row.status
+    expect report.json_at("solvers.{at}.stalled") == json.encode(row.stalled)
+    expect report.int_at("solvers.{at}.usable_tips") == row.usable_tips
+    expect report.json_at("solvers.{at}.wrong_cells") == json.encode(row.wrong_cells.map(cell_name))
+    expect report.text_at("solvers.{at}.digits") == "{grid.digits()}"
+    expect report.json_at("solvers.{at}.candidates") == json.encode(grid.candidates())
+  }
+
+  rows = listed.map(((_, _, row)) => row)
+  wrong = model.expected_counts(rows, row => row.wrong_cells.map(cell_name))
+  open = model.expected_counts(rows, row => row.open_cells.map(cell_name))
+  missing = model.expected_counts(rows, row => row.missing_facts.map(fact => "{fact}"))
+  expect_counts(report, "wrong_cells", "cell", wrong)
+  expect_counts(report, "open_cells", "cell", open)
+  expect_counts(report, "missing_facts", "fact", missing)
+}
+
+test "the server's stall report agrees with a plain version" (seed: u64) {
+  set_time_limit(5m)
+  with_server(() => {
+    var rng = random.new(seed), posted = List<Tip>()
+    var solvers = ["ann", "bo", "cy"].map(name => Solver { name })
+    head = log_in("head")
+    clients = solvers.map(solver => admit(head, solver.name))
+    (puzzle, other_puzzle) = (new_puzzle(head), new_puzzle(head))
+    _ = post_tip(head, other_puzzle, "", "r9c1=3")
+    _ = upload(head, other_puzzle, "r9c1=1")
+
+    for _ in 0..16 {
+      who = rng.below(3)
+      match rng.below(8) {
+        0..=3 => if solvers[who].is_on_team {
+          grid = drawn_grid(edit rng)
+          expect upload_grid(clients[who], puzzle, grid).status() == 200
+          solvers[who].uploads.push((grid, Clock.now()))
+        }
+        4 | 5 => {
+          tip = true_tip(edit rng)
+          premises = tip.premises.map(fact => "{fact}").join(" ")
+          expect post_tip(head, puzzle, premises, "{tip.conclusion}").status() == 201
+          posted.push(tip)
+        }
+        6 => {
+          solvers[who].is_on_team = not solvers[who].is_on_team
+          role = if solvers[who].is_on_team { "solver" } else { "outsider" }
+          expect set_role(head, clients[who], role).status() == 200
+        }
+        else => wait(6m)
+      }
+
+      // No number of these waits makes just ten minutes, where a request's own time would matter.
+      wait(70s)
+      expect_report(head.get("{puzzle}/stalls"), solvers, posted)
     }
   })
 }
