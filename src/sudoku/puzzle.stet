@@ -51,6 +51,14 @@ pub fn Puzzle.new(givens: Digits, solved: Digits) -> Puzzle {
     if givens.cells[cell] is some(digit) and digit != solution[cell] { fail Flaw.given_differs }
   }
 
+  // Without these two steps, the search for the first claim's proof can get stuck.
+  prove every cell: Cell { solved.cells[cell] == solution[cell] }
+  prove every a: Cell {
+    every b: Cell {
+      if are_peers(a, b) { solution[a] != solution[b] }
+    }
+  }
+
   Puzzle { givens, solution }
 }
 
