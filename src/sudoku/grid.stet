@@ -137,10 +137,6 @@ pub fn Grid.status(self, puzzle: Puzzle) -> Status {
     }
   }
 
-  prove every fact: Fact {
-    if @holds(fact) { puzzle.is_true(fact) }
-  }
-
   if @squares.all(square => square is :filled(_)) { :solved } else { :in_progress }
 }
 

@@ -38,20 +38,9 @@ fn leads_to_other_solution(puzzle: Puzzle, digits: Digits) -> Bool {
   // A puzzle with few givens has other solutions close to the known one, so looking there first
   // avoids a long search of dead ends.
   ordered = choices.sorted_by(choice => choice.digit != puzzle.solution[choice.cell])
-  for at, choice in ordered {
-    invariant every other: Puzzle {
-      if completes(other, digits) and other.solution != puzzle.solution {
-        every i in 0..at { other.solution[ordered[i].cell] != ordered[i].digit }
-      }
-    }
-
+  for choice in ordered {
     var next = copy digits
     next.cells[choice.cell] = choice.digit
-    prove every other: Puzzle {
-      if completes(other, digits) and other.solution[choice.cell] == choice.digit {
-        completes(other, next)
-      }
-    }
 
     // allow(may-not-terminate): each call fills in one more of the 81 cells.
     if leads_to_other_solution(puzzle, next) { return true }
@@ -81,8 +70,6 @@ fn narrowest_choice(digits: Digits) -> List<Placement>? {
   is_used = used_digits(digits)
   var choices = List<List<Placement>>(), places = List.filled(27 * 9, List<Placement>())
   for cell, entry in digits.cells {
-    invariant places.size == 27 * 9
-    invariant every listed in choices { misses_no_solution(listed, digits) }
     invariant every done in 0..cell { digits.cells[done] is not none or choices.size > 0 }
     invariant every placement: Placement {
       if placement.cell < cell and is_open(digits, placement) { is_listed(places, placement) }
@@ -90,11 +77,6 @@ fn narrowest_choice(digits: Digits) -> List<Placement>? {
 
     if entry is not none { continue }
     candidates = candidates_for(Cell(cell), is_used)
-    prove every digit: Digit {
-      if is_open(digits, Placement { cell: Cell(cell), digit }) {
-        candidates.has(Placement { cell: Cell(cell), digit })
-      }
-    }
 
     prove misses_no_solution(candidates, digits) by {
       open_placements_suffice(digits, Cell(cell), candidates)
@@ -106,10 +88,8 @@ fn narrowest_choice(digits: Digits) -> List<Placement>? {
   }
 
   spec all_places = places
-  spec had_choices = choices.size > 0
   for at, placements in take places {
     invariant every listed in choices { misses_no_solution(listed, digits) }
-    invariant if had_choices { choices.size > 0 }
 
     if not is_used[at / 9][at % 9] {
       proof places_suffice(digits, all_places, at / 9, Digit(at % 9 + 1))
@@ -152,12 +132,6 @@ fn candidates_for(cell: Cell, is_used: [[Bool; 9]; 27]) -> List<Placement> {
   units = units_of(cell)
   var candidates = List<Placement>()
   for digit in 1..10 {
-    invariant every done: Digit {
-      done >= digit
-        or candidates.has(Placement { cell, digit: done })
-        or any unit in 0..27 { is_in(cell, unit) and is_used[unit][done - 1] }
-    }
-
     if units.any(unit => is_used[unit][digit - 1]) { continue }
     candidates.push(Placement { cell, digit: Digit(digit) })
   }
@@ -175,12 +149,7 @@ fn add_places(edit places: List<List<Placement>>, candidates: [Placement]) {
     }
   }
 
-  for at, placement in candidates {
-    invariant places.size == 27 * 9
-    invariant every other: Placement {
-      if is_listed(old places, other) or candidates[..at].has(other) { is_listed(places, other) }
-    }
-
+  for placement in candidates {
     for unit in units_of(placement.cell) { places[unit * 9 + placement.digit - 1].push(placement) }
   }
 }

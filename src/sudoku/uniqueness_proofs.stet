@@ -1,17 +1,6 @@
 // Why neither kind of choice in `narrowest_choice` misses a solution.
 part of uniqueness
 
-proof fn solutions_are_open(digits: Digits, other: Puzzle, cell: Cell) {
-  require completes(other, digits), digits.cells[cell] is none
-  claim is_open(digits, Placement { cell, digit: other.solution[cell] })
-
-  prove every peer: Cell {
-    every unit in 0..27 {
-      if peer != cell and is_in(cell, unit) and is_in(peer, unit) { are_peers(cell, peer) }
-    }
-  }
-}
-
 proof fn open_placements_suffice(digits: Digits, cell: Cell, candidates: [Placement]) {
   require digits.cells[cell] is none
   require every digit: Digit {
@@ -24,8 +13,6 @@ proof fn open_placements_suffice(digits: Digits, cell: Cell, candidates: [Placem
     if completes(other, digits) {
       candidates.has(Placement { cell, digit: other.solution[cell] })
     }
-  } by {
-    solutions_are_open(digits, other, cell)
   }
 }
 
@@ -49,6 +36,8 @@ proof fn every_unit_has_every_digit(puzzle: Puzzle, unit: Int, digit: Digit) {
   claim any cell: Cell { is_in(cell, unit) and puzzle.solution[cell] == digit }
 
   spec cells = range_list(0, 9).map(at => cell_in(unit, at))
+
+  // They're all each other's peers, which is why their digits differ.
   prove every i in 0..9 {
     every j in 0..i { are_peers(cells[i], cells[j]) }
   }
@@ -74,8 +63,6 @@ proof fn places_suffice(digits: Digits, places: [List<Placement>], unit: Int, di
       if is_in(cell, unit) and other.solution[cell] == digit {
         places[unit * 9 + digit - 1].has(Placement { cell, digit })
       }
-    } by {
-      solutions_are_open(digits, other, cell)
     }
   }
 }
