@@ -7,7 +7,7 @@ import server/request_search
 import server/scenarios { Reply, anonymous, day, kill, start, wait }
 import server/two_worlds
 import ./clients {
-  admit, feed_of, upload, upload_grid, new_puzzle, post_tip, log_in, set_role, post_puzzle,
+  admit, feed_of, id_of, upload, upload_grid, new_puzzle, post_tip, log_in, set_role, post_puzzle,
   puzzle_body, server_settings, sign_up,
 }
 import ./sudoku/grid { Grid }
@@ -416,6 +416,24 @@ test "teammates who upload at once each get their own feed" {
   })
 }
 
+test "a coach's puzzle that races their dismissal is saved first or refused" {
+  with_server(() => {
+    head = log_in("head")
+    cy = admit(head, "cy", "coach")
+    role_path = "/members/{id_of(cy)}/role"
+    statuses = simulate(only: [], () => tasks.map_index(2, i => {
+      if i == 0 {
+        post_puzzle(cy).status()
+      } else {
+        head.put(role_path, `{"role":"solver"}`).status()
+      }
+    }))
+
+    expect statuses[0] is 201 | 403 and statuses[1] == 200
+    expect head.get("/puzzles").int_at("puzzles.size") == if statuses[0] == 201 { 1 } else { 0 }
+  })
+}
+
 // This runs many times, with a crash, a power loss or a disk fault at each write and sync in turn.
 test "whatever fails, accepted tips and grids are kept, and a retry doesn't post a tip twice" {
   set_time_limit(5m)
@@ -435,6 +453,24 @@ test "whatever fails, accepted tips and grids are kept, and a retry doesn't post
 
     expect post_tip(poster, puzzle, "", "r1c3=4").status() == 201
     expect feed_of(head, puzzle) == ["r1c3=4"]
+  })
+}
+
+test "whatever fails, an accepted puzzle is kept, and a dismissed solver stays out" {
+  set_time_limit(5m)
+  with_server(() => {
+    head = log_in("head")
+    ann = admit(head, "ann")
+    role_path = "/members/{id_of(ann)}/role"
+    replies = simulate(() => tasks.map_index(2, i => {
+      if i == 0 { post_puzzle(head) } else { head.put(role_path, `{"role":"outsider"}`) }
+    }))
+
+    if replies[0].end is :status(201) {
+      expect head.get("/puzzles/{replies[0].text_at("id")}").text_at("solution") == solution
+    }
+
+    if replies[1].end is :status(200) { expect ann.get("/puzzles").status() == 403 }
   })
 }
 
