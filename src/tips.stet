@@ -5,10 +5,12 @@ import server/http { Created, Reply, Request, Response }
 import server/members { Members }
 import server/private_rows { Private }
 import server/saved_state { Tx }
+import server/store
 import server/verbs { Verbs }
 import ./access { Teammate }
 import ./paging { PageQuery }
-import ./state { database, Explanation, PostedTip, State }
+import ./roles { Role }
+import ./state { database, Explanation, PostedTip, State, TipIndexes }
 import ./sudoku/facts { Fact }
 import ./sudoku/tip { Premises, Tip }
 
@@ -86,8 +88,24 @@ pub fn page_for(
   id: Str,
   query: PageQuery,
 ) -> TipsResponse {
+  // Otherwise a solver could read a tip here that their feed holds back.
+  claim if succeeds and reader.caller.role < Role.coach.rank {
+    every listed in result.tips { state.tips.row((id, listed.id))?.owner == reader.caller.id }
+  }
+
   if not state.puzzles.has(id) { fail error.not_found() }
-  page = state.tips.all().under(id).page(query.from, query.limit, ((_, tip_id), stored) => {
+  read_page(state.tips, people, reader, id, query)
+}
+
+// This is given only the tips, so that privacy.stet needn't look inside it.
+fn read_page(
+  tips: store.Table<(Text, Text), Private<PostedTip>, store.InMemory, TipIndexes>,
+  people: Members,
+  reader: Teammate,
+  id: Str,
+  query: PageQuery,
+) -> TipsResponse {
+  page = tips.all().under(id).page(query.from, query.limit, ((_, tip_id), stored) => {
     describe(people, tip_id, stored.owner, try access.read_tip(reader, stored))
   })
 
