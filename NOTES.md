@@ -21,9 +21,10 @@ SPEC.md leaves these open. Each has the answer that the service gives today.
 2. No tip contradicts the solution, so following one never spoils my grid.
 3. If my grid has a mistake, I'm told so, and get no tips until it's mended. I'm never told that of
    a correct grid.
-4. The tips that unlock the most come first in my feed.
-5. Only coaches post puzzles, and see solutions and other people's grids. Nobody outside the team
-   sees anything.
+4. The tips that unlock the most come first in my feed, and then the oldest. None is there twice.
+5. Only coaches post puzzles, and see solutions and other people's grids. No count, order or refusal
+   tells a solver anything about those grids, or more about a solution than whether their own grid or
+   tip is wrong. Nobody outside the team sees anything.
 6. Nobody else changes my grid or posts under my name, and what the service accepted isn't lost.
 
 ## Other rules
@@ -37,6 +38,10 @@ SPEC.md leaves these open. Each has the answer that the service gives today.
   them at any time, even with a mistake in their own grid.
 - A solver gets further when a correct grid holds more facts than any of their earlier correct ones.
   Their first upload starts the clock.
+- In the stall report, the stalled solvers and then the rest are each in order of who has gone
+  longest without getting further.
+- A fact isn't counted as missing for a solver with a mistake, or if writing it in would also give
+  them the tip's conclusion.
 - Deleting an account deletes its grids. Its puzzles and tips stay, with no author's name.
 - Someone who is made an outsider drops out of the stall report, and has their grids back if they
   return.
