@@ -102,6 +102,9 @@ fn find_tips(state: State, puzzle_id: Str) -> List<TipRow> {
 
 pub fn agrees_with_solution(state: State, puzzle_id: Str, tip: Tip) -> Bool {
   claim fails == (state.puzzles.row(puzzle_id) is none)
+  claim if state.puzzles.row(puzzle_id) is some(posted) {
+    succeeds and result == tip.agrees_with(open(posted).puzzle)
+  }
 
   tip.agrees_with(find_puzzle(state, puzzle_id))
 }
