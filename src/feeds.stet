@@ -38,7 +38,7 @@ pub fn page_for(
     result.status == status
       and result.total == usable.size
       and result.tips.size == min(max(usable.size - query.offset, 0), query.limit)
-      and every at, shown in result.tips { shows(shown, usable[query.offset + at]) }
+      and every at, shown in result.tips { shows(people, shown, usable[query.offset + at]) }
   }
 
   (status, usable) = access.feed_for(state, reader, id)
@@ -54,12 +54,14 @@ pub fn page_for(
   }
 }
 
-spec fn shows(shown: FeedTip, item: FeedItem) -> Bool {
+spec fn shows(people: Members, shown: FeedTip, item: FeedItem) -> Bool {
   tip = shown.tip.value
   tip.id == item.id
+    and tip.author == people.get(item.author_id)?.name
     and tip.premises == item.posted.tip.premises
     and tip.conclusion == item.posted.tip.conclusion
     and tip.text == item.posted.text
+    and tip.posted_at == item.posted.posted_at
     and shown.unlocks == item.unlocks
 }
 
