@@ -1,7 +1,8 @@
 # Notes
 
 ## Open questions
-SPEC.md leaves these open. Each has the answer that the service gives today.
+SPEC.md leaves these open. Each has the answer that the service gives today. REVIEWS.md has
+more questions for the owner, from a review.
 
 - **Does a cell with no pencil marks rule anything out?** Yes: the digits that are filled in
   elsewhere in its row, column or box. A cell that has marks is taken at its word, even if a mark is

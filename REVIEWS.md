@@ -39,3 +39,9 @@ Each of these was seen, and SPEC.md doesn't rule it out, so it's left as it is.
    digit could always count.
 9. **Someone who never uploads a grid isn't in the stall report,** even if they've asked for a feed
    and found it empty. They could be listed with the givens as their grid.
+
+### The claims
+Each thing that README.md calls proved was read against its claims. Two said too little, since a
+planted slip passed every proof. The code was right, and both slips now fail `stet prove`.
+- "A true tip isn't refused as false" shared a helper with the code, which could have refused any tip.
+- A feed's page could have shown a tip under the wrong name or time.
