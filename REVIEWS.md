@@ -13,7 +13,8 @@
   took 0.1 s.
 
 ### For the owner to decide
-Each of these was seen, and SPEC.md doesn't rule it out, so it's left as it is.
+Each of these was seen, and SPEC.md doesn't rule it out, so the review left it as it was. The owner
+has since decided to change 5, 7, 8 and 9, and to keep the rest. NOTES.md has today's rules.
 
 1. **A solver can get the whole solution by guessing.** Uploading one guess at a time solved the
    README's puzzle in under 300 uploads, and the stall report just showed it as solved. That follows
