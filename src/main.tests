@@ -4,7 +4,7 @@ import random
 import tasks
 import server/access_test { Customer }
 import server/request_search
-import server/scenarios { Reply, anonymous, day, kill, start, wait }
+import server/scenarios { Reply, TestClient, anonymous, day, kill, start, wait }
 import server/two_worlds
 import ./clients {
   admit, feed_of, id_of, upload, upload_grid, new_puzzle, post_tip, log_in, set_role, post_puzzle,
@@ -303,6 +303,36 @@ test "a solver stalls after ten minutes without progress, however often they upl
     expect head.get("{puzzle}/stalls?idle_minutes=11").json_at("solvers.0.stalled") == "null"
     _ = upload(ann, puzzle, "r9c1=3")
     expect head.get("{puzzle}/stalls").json_at("solvers.0.stalled") == "null"
+  })
+}
+
+// Uploads a grid after a minute, and returns whether the report says that it got its sender
+// further. They have to be the only one with a grid.
+fn gets_further(coach: TestClient, solver: TestClient, puzzle: Str, entries: Str) -> Bool {
+  before = coach.get("{puzzle}/stalls").text_at("solvers.0.progressed_at")
+  wait(1m)
+  expect upload(solver, puzzle, entries).status() == 200
+  report = coach.get("{puzzle}/stalls")
+  after = report.text_at("solvers.0.progressed_at")
+  expect after == before or after == report.text_at("solvers.0.uploaded_at")
+  after != before
+}
+
+test "a new right digit is progress without the old marks, which still count after a restart" {
+  with_server(() => {
+    head = log_in("head")
+    (ann, puzzle) = (admit(head, "ann"), new_puzzle(head))
+    marks = "r1c3:4 r1c4:6 r1c6:8 r1c7:9 r1c8:1 r1c9:2"
+    _ = upload(ann, puzzle, marks)
+    expect gets_further(head, ann, puzzle, "r5c5=5")
+
+    kill()
+    start([])
+    for entries in [marks, "{marks} r5c5=5", "r7c9=4 r1c3=1"] {
+      expect not gets_further(head, ann, puzzle, entries)
+    }
+
+    expect gets_further(head, ann, puzzle, "r7c9=4")
   })
 }
 
