@@ -37,3 +37,30 @@ fn count_facts(grid: Grid) -> Int {
 
   total
 }
+
+// What's stored for a solver who has made these uploads, each a grid and its time.
+spec fn attempt_after(puzzle: Puzzle, uploads: [(Grid, Moment)]) -> Attempt? {
+  (grid, now) = try uploads.last()
+  Attempt(puzzle, attempt_after(puzzle, uploads[..uploads.size - 1]), grid, now)
+}
+
+spec fn shows(puzzle: Puzzle, grid: Grid, fact: Fact) -> Bool {
+  grid.status(puzzle) is not :mistake and grid.holds(fact)
+}
+
+// The first upload starts the clock. After that, a solver gets further exactly when their correct
+// grid holds a fact that none of their earlier correct ones did.
+pub proof fn progress_is_a_new_fact(
+  puzzle: Puzzle,
+  earlier: [(Grid, Moment)],
+  grid: Grid,
+  now: Moment,
+) {
+  spec previous = attempt_after(puzzle, earlier)
+  spec has_new_fact = any fact: Fact {
+    shows(puzzle, grid, fact) and every (other, _) in earlier { not shows(puzzle, other, fact) }
+  }
+
+  claim Attempt(puzzle, previous, grid, now).progressed_at
+    == if previous is some(stored) and not has_new_fact { stored.progressed_at } else { now }
+}

@@ -1,7 +1,7 @@
 // Slow, plain versions of the feed and the stall report, written from README.md and NOTES.md. They
 // share no logic with the real ones, and find what a step unlocks by taking it on a copy of the
 // grid.
-import ./cells { Digit }
+import ./cells { Cell, Digit }
 import ./facts { Fact }
 import ./grid { Grid }
 import ./samples { solution }
@@ -133,16 +133,27 @@ pub fn expected_counts<T: Key + Copy + Owned>(
 
 // Which of a solver's uploads last got them further. The first one starts the clock.
 pub fn last_progress(uploads: [Grid]) -> Int {
-  scores = uploads.map(grid => if has_mistake(grid) { 0 } else { count_held(grid) })
-  scores.find(scores.max() else 0) else 0
-}
-
-fn count_held(grid: Grid) -> Int {
-  var total = 0
-  for cell, square in grid.squares {
-    total += 9 - Set.of(possible_digits(grid, cell)).size
-    if square is :filled(_) { total += 1 }
+  correct_facts = uploads.map(grid => if has_mistake(grid) { Set() } else { held_facts(grid) })
+  for at in reverse 1..uploads.size {
+    if correct_facts[at].any(fact => not correct_facts[..at].any(facts => facts.has(fact))) {
+      return at
+    }
   }
 
-  total
+  0
+}
+
+fn held_facts(grid: Grid) -> Set<Fact> {
+  var found = Set<Fact>()
+  for cell, square in grid.squares {
+    if square is :filled(digit) { found.add(Fact { cell: Cell(cell), kind: :placed, digit }) }
+    possible = possible_digits(grid, cell)
+    for digit in List.filled_by(9, at => Digit(at + 1)) {
+      if not possible.has(digit) {
+        found.add(Fact { cell: Cell(cell), kind: :ruled_out, digit })
+      }
+    }
+  }
+
+  found
 }
