@@ -17,6 +17,8 @@ None.
 7. In a correct grid, a mark for a digit that's already filled in that row, column or box makes no
    difference to my feed.
 8. Posting a copy of a tip never changes any tip's `unlocks`.
+9. I get further exactly when my correct grid holds something that none of my earlier correct ones
+   did.
 
 ## Other rules
 - A server has one team. A coach can also upload a grid and read a feed.
@@ -36,8 +38,10 @@ None.
   is one step, and not a whole chain.
 - A reader's own tips are in their feed when they're usable. Their author and the coaches can list
   them at any time, even with a mistake in their own grid.
-- A solver gets further when a correct grid holds more facts than any of their earlier correct ones.
-  Their first upload starts the clock.
+- A solver gets further when they upload a correct grid that holds a fact which none of their earlier
+  correct grids for that puzzle held. A grid with a mistake never counts, nor is it an earlier grid.
+  The first upload starts the clock. Data that was saved without its earlier facts keeps its
+  `progressed_at`, and its stored grid, if correct, is the only earlier one.
 - In the stall report, the stalled solvers and then the rest are each in order of who has gone
   longest without getting further.
 - The report's `not_started` has every member whose role is exactly `solver` and who has no uploaded

@@ -1,41 +1,35 @@
 // A solver's latest grid, and when they last got further.
-import ./cells { Cell, Digit }
-import ./facts { Fact, Kind }
+import server/store
+import ./facts { Fact }
 import ./grid { Grid }
+import ./known { Known }
 import ./puzzle { Puzzle }
 
-// `best_score` is the most facts that any of their correct grids has held, so that neither
-// uploading the same grid again nor redoing a step counts as progress.
-pub data Attempt { grid: Grid, uploaded_at: Moment, best_score: Int, progressed_at: Moment }
+// `earlier_facts` are those that any of their correct grids before `grid` held, so that neither
+// uploading the same grid again nor redoing a step counts as progress. A row that was saved without
+// them has only `grid` to go by.
+pub data Attempt {
+  grid: Grid,
+  uploaded_at: Moment,
+  progressed_at: Moment,
+  earlier_facts: Known = Known.empty(),
+}
+
+pub Attempt is store.Row { removed = ["best_score"] }
 
 pub fn Attempt.new(puzzle: Puzzle, previous: Attempt?, grid: Grid, now: Moment) -> Attempt {
   claim result.grid == grid
 
-  var attempt = Attempt { grid, uploaded_at: now, best_score: 0, progressed_at: now }
-  if previous is some(earlier) { attempt = Attempt { ..earlier, grid, uploaded_at: now } }
-
-  score = count_facts(grid)
-  if score > attempt.best_score and grid.status(puzzle) is not :mistake {
-    attempt.best_score = score
-    attempt.progressed_at = now
-  }
-
-  attempt
+  last = previous else return Attempt { grid, uploaded_at: now, progressed_at: now }
+  earlier_facts = last.facts_so_far(puzzle)
+  is_further = grid.status(puzzle) is not :mistake and earlier_facts.lacks_fact_of(grid)
+  progressed_at = if is_further { now } else { last.progressed_at }
+  Attempt { grid, uploaded_at: now, progressed_at, earlier_facts }
 }
 
-fn count_facts(grid: Grid) -> Int {
-  var total = 0
-  for cell in 0..81 {
-    for digit in 1..=9 {
-      total += Kind.all.count(kind => grid.holds(Fact {
-        cell: Cell(cell),
-        kind,
-        digit: Digit(digit),
-      }))
-    }
-  }
-
-  total
+fn Attempt.facts_so_far(self, puzzle: Puzzle) -> Known {
+  if @grid.status(puzzle) is :mistake { return @earlier_facts }
+  @earlier_facts.with_facts_of(@grid)
 }
 
 // What's stored for a solver who has made these uploads, each a grid and its time.
@@ -63,4 +57,19 @@ pub proof fn progress_is_a_new_fact(
 
   claim Attempt(puzzle, previous, grid, now).progressed_at
     == if previous is some(stored) and not has_new_fact { stored.progressed_at } else { now }
+
+  facts_so_far_are_all_those_shown(puzzle, earlier)
+}
+
+proof fn facts_so_far_are_all_those_shown(puzzle: Puzzle, uploads: [(Grid, Moment)]) {
+  claim if attempt_after(puzzle, uploads) is some(stored) {
+    every fact: Fact {
+      stored.facts_so_far(puzzle).has(fact)
+        == any (grid, _) in uploads { shows(puzzle, grid, fact) }
+    }
+  }
+
+  if not uploads.is_empty() {
+    facts_so_far_are_all_those_shown(puzzle, uploads[..uploads.size - 1])
+  }
 }
