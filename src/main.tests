@@ -253,6 +253,38 @@ test "the tips that unlock the most come first, and then the oldest" {
   })
 }
 
+test "a mark for a given digit is shown back, but makes no difference to the feed" {
+  with_server(() => {
+    head = log_in("head")
+    (ann, puzzle) = (admit(head, "ann"), new_puzzle(head))
+    _ = post_tip(head, puzzle, "r1c3<>1 r1c3<>2 r1c3<>5", "r1c3=4")
+    _ = post_tip(head, puzzle, "", "r1c3<>5")
+    _ = upload(ann, puzzle, "r1c3:45")
+    expect feed_of(ann, puzzle) == ["r1c3=4"]
+    expect ann.get("{puzzle}/feed").int_at("tips.0.unlocks") == 0
+    expect ann.get("{puzzle}/grid").json_at("candidates") == `{"r1c3":[4,5]}`
+
+    _ = upload(ann, puzzle, "r1c3:5")
+    expect ann.get("{puzzle}/feed").text_at("status") == "mistake" and feed_of(ann, puzzle) == []
+  })
+}
+
+test "placing a digit brings up a tip, even if its old marks are left in" {
+  with_server(() => {
+    head = log_in("head")
+    (ann, puzzle) = (admit(head, "ann"), new_puzzle(head))
+    _ = post_tip(head, puzzle, "r5c2<>5", "r5c2=2")
+    _ = upload(ann, puzzle, "r5c2:25")
+    expect feed_of(ann, puzzle) == []
+
+    _ = upload(ann, puzzle, "r5c2:25 r5c5=5")
+    expect feed_of(ann, puzzle) == ["r5c2=2"]
+    report = head.get("{puzzle}/stalls")
+    expect report.int_at("solvers.0.usable_tips") == 1
+    expect report.json_at("solvers.0.stalled") == "null"
+  })
+}
+
 test "a feed comes a page at a time" {
   with_server(() => {
     head = log_in("head")

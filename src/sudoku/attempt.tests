@@ -22,6 +22,11 @@ test "the same grid, a mistake or a step that's redone isn't progress" {
   expect last_progress(["r1c3=4", "", "r1c3=4"]) == 0
 }
 
+test "rubbing out a mark for a digit that the cell sees isn't progress" {
+  expect last_progress(["r1c3:45", "r1c3:4"]) == 0
+  expect last_progress(["r5c5=5 r5c2:25", "r5c5=5 r5c2:2"]) == 0
+}
+
 test "a mistake doesn't hide the progress that follows it" {
   expect last_progress(["r1c3=2 r1c4=6 r1c6=8", "r1c3=4"]) == 1
 }

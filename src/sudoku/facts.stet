@@ -10,7 +10,7 @@ pub table Kind | sign: Str {
 pub data Fact { cell: Cell, kind: Kind, digit: Digit }
 
 // Whether writing this fact into a grid makes it hold `other`. A solver who places a digit rules
-// out the cell's other digits, and rubs that digit out of its peers' marks.
+// out the cell's other digits, and that digit in its peers.
 pub fn Fact.implies(self, other: Fact) -> Bool {
   if @kind is :ruled_out or other.kind is :placed { return self == other }
   if @digit == other.digit { are_peers(@cell, other.cell) } else { @cell == other.cell }

@@ -1,7 +1,9 @@
 import random
 import ./cells { Digit }
 import ./model
-import ./samples { digits, make_grid, make_tip, sample_puzzle, solution, true_fact, true_tip }
+import ./samples {
+  digits, drawn_grid, make_grid, make_tip, sample_puzzle, solution, true_fact, true_tip,
+}
 
 fn shown(entries: Str, tips: [Tip]) -> List<Int> {
   Feed(sample_puzzle(), make_grid(entries), tips).entries.map(entry => Int(entry.at))
@@ -67,4 +69,19 @@ test "the feed agrees with a plain version, and following it never makes a mista
     grid = model.follow(grid, tips[at].conclusion)
     expect not model.has_mistake(grid)
   }
+}
+
+test "a mark for a digit that its cell sees makes no difference to a feed" (seed: u64) {
+  var rng = random.new(seed)
+  (grid, tips) = (drawn_grid(edit rng), List.filled_by(30, _ => true_tip(edit rng)))
+  if model.has_mistake(grid) { return }
+
+  var tidied = copy grid
+  for cell, square in grid.squares {
+    if square is :penciled(_) {
+      tidied.squares[cell] = :penciled(model.possible_digits(grid, cell))
+    }
+  }
+
+  expect Feed(sample_puzzle(), grid, tips) == Feed(sample_puzzle(), tidied, tips)
 }

@@ -80,15 +80,17 @@ pub fn Grid.candidates(self) -> Map<CellName, Marks> {
   found
 }
 
-// Whether the grid leaves a digit possible in a cell. Marks are taken at their word, and a cell
-// that has none has ruled out just its peers' digits.
+// Whether the grid leaves a digit possible in a cell. An empty cell has ruled out its peers'
+// digits, even if they're still penciled there, and any that its marks leave out.
 pub spec fn Grid.allows(self, cell: Cell, digit: Digit) -> Bool {
+  is_free = every peer: Cell {
+    if are_peers(cell, peer) { @squares[peer] != :filled(digit) }
+  }
+
   match @squares[cell] {
     :filled(entered) => entered == digit
-    :penciled(marks) => marks.has(digit)
-    :blank => every peer: Cell {
-      if are_peers(cell, peer) { @squares[peer] != :filled(digit) }
-    }
+    :penciled(marks) => is_free and marks.has(digit)
+    :blank => is_free
   }
 }
 
@@ -100,7 +102,8 @@ pub fn Grid.holds(self, fact: Fact) -> Bool {
 
   match @squares[fact.cell] {
     :filled(digit) => (fact.kind is :placed) == (digit == fact.digit)
-    :penciled(marks) => fact.kind is :ruled_out and not marks.has(fact.digit)
+    :penciled(marks) =>
+      fact.kind is :ruled_out and (not marks.has(fact.digit) or @is_in_peer(fact.cell, fact.digit))
     :blank => fact.kind is :ruled_out and @is_in_peer(fact.cell, fact.digit)
   }
 }

@@ -14,11 +14,16 @@ test "a cell with no marks rules out the digits in its row, column and box" {
   expect not holds(grid, each("r1c3<>1", "r1c3<>2", "r1c3<>4", "r1c3=4"))
 }
 
-test "marks are taken at their word" {
+test "a penciled cell rules out what its marks leave out, and the digits that it sees" {
   grid = make_grid("r1c3:47 r1c4:6")
   expect holds(grid, each("r1c3<>1", "r1c3<>2"))
-  expect not holds(grid, "r1c3<>7")  // The row has a 7, but the solver hasn't rubbed out the mark.
-  expect not holds(grid, "r1c4=6")   // One mark isn't a placed digit.
+  expect holds(grid, "r1c3<>7")  // The row has a 7, though the solver hasn't rubbed out the mark.
+  expect not holds(grid, each("r1c3<>4", "r1c3=4", "r1c4=6"))  // One mark isn't a placed digit.
+}
+
+test "a mark is overruled by a digit in its row, column or box, and by nothing else" {
+  expect holds(make_grid("r4c2:123456789"), each("r4c2<>6", "r4c2<>9", "r4c2<>7"))
+  expect not holds(make_grid("r4c2:123456789 r4c3:1 r5c2:2"), each("r4c2<>1", "r4c2<>2"))
 }
 
 test "a wrong digit, a changed given and marks without the right digit are mistakes" {

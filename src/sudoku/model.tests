@@ -11,21 +11,25 @@ fn see_each_other(a: Int, b: Int) -> Bool {
   a != b and (a / 9 == b / 9 or a % 9 == b % 9 or (a / 27 == b / 27 and a % 9 / 3 == b % 9 / 3))
 }
 
-fn possible_digits(grid: Grid, cell: Int) -> List<Digit> {
+// The digits that a cell allows by itself, whatever is in the others.
+fn written_digits(grid: Grid, cell: Int) -> List<Digit> {
   match grid.squares[cell] {
     :filled(digit) => [digit]
     :penciled(marks) => marks
-    :blank => {
-      var left = List.filled_by(9, at => Digit(at + 1))
-      for other, square in grid.squares {
-        if square is :filled(seen) and see_each_other(cell, other) {
-          left.retain(digit => digit != seen)
-        }
-      }
+    :blank => List.filled_by(9, at => Digit(at + 1))
+  }
+}
 
-      left
+pub fn possible_digits(grid: Grid, cell: Int) -> List<Digit> {
+  var left = written_digits(grid, cell)
+  if grid.squares[cell] is :filled(_) { return left }
+  for other, square in grid.squares {
+    if square is :filled(seen) and see_each_other(cell, other) {
+      left.retain(digit => digit != seen)
     }
   }
+
+  left
 }
 
 fn holds(grid: Grid, fact: Fact) -> Bool {
@@ -91,11 +95,8 @@ pub data Row {
 
 pub fn expected_row(grid: Grid, tips: [Tip], is_idle: Bool) -> Row {
   cells = List.filled_by(81, cell => cell)
-  wrong_cells = cells.filter(cell => {
-    grid.squares[cell] is not :blank
-      and not possible_digits(grid, cell).has(Digit(solution[cell] - '0'))
-  })
-
+  wrong_cells =
+    cells.filter(cell => not written_digits(grid, cell).has(Digit(solution[cell] - '0')))
   open_cells = cells.filter(cell => grid.squares[cell] is not :filled(_))
   var row = Row {
     status: "in_progress",

@@ -30,6 +30,10 @@ test "a standing names the wrong cells" {
   expect standing.usable_tips == 0 and standing.open_cells.size == 49
 }
 
+test "a cell with the right mark isn't wrong because a peer is filled with that digit" {
+  expect standing_of(make_grid("r1c3:14 r1c4=4")).wrong_cells.map(name => "{name}") == ["r1c4"]
+}
+
 test "a missing fact is all that a grid lacks for some tip" {
   expect standing_of(make_grid("r1c3=4")).missing_facts.keys() == [parse_fact("r1c4=6")]
   expect standing_of(make_grid("r1c6=8")).missing_facts.is_empty()
