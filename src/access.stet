@@ -9,7 +9,7 @@ import ./roles { Role }
 import ./state { PostedPuzzle, PostedTip, State }
 import ./sudoku/attempt { Attempt }
 import ./sudoku/cells { Digits }
-import ./sudoku/feed { Feed, is_unlocked, is_usable }
+import ./sudoku/feed { count_unlocked, Feed, is_usable }
 import ./sudoku/grid { Grid, Status }
 import ./sudoku/puzzle { Puzzle }
 import ./sudoku/stall { Standing }
@@ -187,10 +187,9 @@ pub fn feed_for(state: State, reader: Teammate, puzzle_id: Str) -> (Status, List
   // Each count is over all of this puzzle's tips.
   claim if succeeds {
     (grid, _) = own_grid(state, reader, puzzle_id)
+    tips = stored_tips(state, puzzle_id).map(((_, stored)) => open(stored).tip)
     every item in result.1 {
-      item.unlocks == stored_tips(state, puzzle_id).count(((_, other)) => {
-        is_unlocked(open(other).tip, grid, item.posted.tip.conclusion)
-      })
+      item.unlocks == count_unlocked(tips, grid, item.posted.tip.conclusion)
     }
   }
 

@@ -214,6 +214,15 @@ test "a malformed grid is refused" {
 
 // Feeds
 
+// `expected` has each tip's position in `ids`, and its `unlocks`.
+fn expect_feed(feed: Reply, ids: [Text], expected: [(Int, Int)]) {
+  expect feed.int_at("tips.size") == expected.size and feed.int_at("total") == expected.size
+  for place, (at, unlocks) in expected {
+    expect feed.text_at("tips.{place}.id") == ids[at]
+    expect feed.int_at("tips.{place}.unlocks") == unlocks
+  }
+}
+
 test "each reader's feed follows their own grid, and has only this puzzle's tips" {
   with_server(() => {
     head = log_in("head")
@@ -250,6 +259,26 @@ test "the tips that unlock the most come first, and then the oldest" {
     _ = post_tip(head, puzzle, "r1c6=8", "r1c7=9")
     expect feed_of(head, puzzle) == ["r1c6=8", "r1c3=4", "r1c4=6"]
     expect head.get("{puzzle}/feed").int_at("tips.0.unlocks") == 1
+  })
+}
+
+test "tips with the same conclusion count as one in unlocks, and each is still shown" {
+  with_server(() => {
+    head = log_in("head")
+    (ann, puzzle) = (admit(head, "ann"), new_puzzle(head))
+    ids = [
+      ("", "r5c5=5"),
+      ("", "r7c9=4"),
+      ("r5c5=5", "r5c2=2"),
+      ("r5c5=5", "r5c2=2"),
+      ("r5c2<>5", "r5c2=2"),
+      ("r7c9=4", "r3c9=7"),
+      ("r7c9=4", "r7c6=7"),
+    ].map(((premises, conclusion)) => post_tip(head, puzzle, premises, conclusion).text_at("id"))
+
+    expect_feed(ann.get("{puzzle}/feed"), ids, [(1, 2), (0, 1)])
+    _ = upload(ann, puzzle, "r5c5=5")
+    expect_feed(ann.get("{puzzle}/feed"), ids, [(1, 2), (2, 0), (3, 0), (4, 0)])
   })
 }
 
@@ -576,12 +605,7 @@ test "the server's feed agrees with a plain version" (actions: Actions) {
         }
       }
 
-      (feed, expected) = (ann.get("{puzzle}/feed"), model.expected_feed(grid, posted))
-      expect feed.int_at("tips.size") == expected.size
-      for place, (at, unlocks) in expected {
-        expect feed.text_at("tips.{place}.id") == ids[at]
-        expect feed.int_at("tips.{place}.unlocks") == unlocks
-      }
+      expect_feed(ann.get("{puzzle}/feed"), ids, model.expected_feed(grid, posted))
     }
   })
 }

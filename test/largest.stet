@@ -69,7 +69,9 @@ fn main() {
     _ = send(solver, "PUT", "/puzzles/{id}/grid", json.object().put("digits", givens).finish())
   }
 
-  // The first author's tips only need a given. The next one's need r1c3, and the rest need it all.
+  // The first author's tips only need a given. The next one's need r1c3, and each places one of
+  // five digits in the last row. The rest need it all.
+  last_row = ["r9c1=3", "r9c2=4", "r9c3=5", "r9c4=2", "r9c6=6"]
   facts = true_facts()
   _ = tasks.map_index(5, author => {
     premises = match author {
@@ -79,7 +81,7 @@ fn main() {
     }
 
     for at in 0..1_000 {
-      conclusion = if author == 1 { "r9c1=3" } else { facts[at % 729] }
+      conclusion = if author == 1 { last_row[at % 5] } else { facts[at % 729] }
       tip = json.object()
         .put("premises", premises)
         .put("conclusion", conclusion)
@@ -97,7 +99,7 @@ fn main() {
   server = start()
 
   first = timed_get(solvers[0], "feed", "/puzzles/{id}/feed?limit=200").at("tips").item(0).tree()
-  if first.at("conclusion").text() != "r1c3=4" or first.at("unlocks").int() != 1_000 {
+  if first.at("conclusion").text() != "r1c3=4" or first.at("unlocks").int() != 5 {
     panic("the feed has the wrong tip first")
   }
 

@@ -25,6 +25,11 @@ pub spec fn is_unlocked(tip: Tip, grid: Grid, step: Fact) -> Bool {
     and every premise in tip.premises { holds_after(grid, step, premise) }
 }
 
+// A tip's `unlocks`: how many different conclusions there are among the tips that `step` unlocks.
+pub spec fn count_unlocked(tips: [Tip], grid: Grid, step: Fact) -> Int {
+  SpecSet.of(tips.filter(tip => is_unlocked(tip, grid, step)).map(tip => tip.conclusion)).size()
+}
+
 // So what a tip is said to unlock is just what newly appears for a reader who follows it.
 pub proof fn unlocked_tips_appear(puzzle: Puzzle, grid: Grid, followed: Tip, other: Tip) {
   require grid.status(puzzle) is not :mistake, followed.agrees_with(puzzle)
@@ -73,7 +78,7 @@ fn rank_usable(grid: Grid, tips: [Tip]) -> List<Entry> {
   }
 
   claim every entry in result {
-    entry.unlocks == tips.count(other => is_unlocked(other, grid, tips[entry.at].conclusion))
+    entry.unlocks == count_unlocked(tips, grid, tips[entry.at].conclusion)
   }
 
   claim every j in 0..result.size {
@@ -90,13 +95,10 @@ fn rank_usable(grid: Grid, tips: [Tip]) -> List<Entry> {
   // Many tips can share a conclusion, and so a count.
   var counts = Map<Fact, Size>(), entries = List<Entry>()
   for at, gap in gaps {
-    invariant every step, count in counts {
-      count == tips.count(tip => is_unlocked(tip, grid, step))
-    }
+    invariant every step, count in counts { count == count_unlocked(tips, grid, step) }
 
     invariant every entry in entries {
-      entry.at < at
-        and entry.unlocks == tips.count(tip => is_unlocked(tip, grid, tips[entry.at].conclusion))
+      entry.at < at and entry.unlocks == count_unlocked(tips, grid, tips[entry.at].conclusion)
     }
 
     invariant every done in 0..at {
@@ -111,19 +113,21 @@ fn rank_usable(grid: Grid, tips: [Tip]) -> List<Entry> {
 
     if not gap.is_ready() { continue }
     step = gap.conclusion
-    unlocks = counts.get(step) else gaps.count(other => other.is_closed_by(step))
+    unlocks = counts.get(step) else conclusions_opened_by(step, gaps).size
     prove every i in 0..tips.size {
       gaps[i].is_closed_by(step) == is_unlocked(tips[i], grid, step)
     }
 
-    prove gaps.count(other => other.is_closed_by(step))
-      == tips.count(tip => is_unlocked(tip, grid, step))
     counts[step] = unlocks
     entries.push(Entry { at, unlocks })
   }
 
   entries.sort_by_int(entry => -entry.unlocks)
   entries
+}
+
+fn conclusions_opened_by(step: Fact, gaps: [Gap]) -> Set<Fact> {
+  Set.of(gaps.filter_map(gap => if gap.is_closed_by(step) { gap.conclusion } else { none }))
 }
 
 // What stands between a grid and a tip: the premises that it lacks, or a conclusion that it has.

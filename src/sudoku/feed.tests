@@ -51,6 +51,20 @@ test "the tip that unlocks the most comes first, and ties keep their order" {
   expect ranked(make_grid(""), tips) == [(2, 2), (1, 1), (0, 0), (3, 0)]
 }
 
+test "an unlocked tip counts even if a usable one has its conclusion" {
+  tips = [make_tip("", "r5c2=2"), make_tip("", "r5c5=5"), make_tip("r5c5=5", "r5c2=2")]
+  expect ranked(make_grid(""), tips) == [(1, 1), (0, 0)]
+}
+
+test "a copy of a tip changes no tip's unlocks, and is shown whenever the original is" (seed: u64) {
+  var rng = random.new(seed)
+  (grid, tips) = (drawn_grid(edit rng), List.filled_by(30, _ => true_tip(edit rng)))
+  copied = rng.below(30)
+  before = ranked(grid, tips)
+  added = before.filter(((at, _)) => at == copied).map(((_, unlocks)) => (30, unlocks))
+  expect ranked(grid, tips + [tips[copied]]).sorted() == (before + added).sorted()
+}
+
 test "the feed agrees with a plain version, and following it never makes a mistake" (seed: u64) {
   var rng = random.new(seed), grid = make_grid("")
   tips = List.filled_by(30, _ => true_tip(edit rng))

@@ -69,13 +69,18 @@ fn usable_positions(grid: Grid, tips: [Tip]) -> List<Int> {
   })
 }
 
-// Returns the position of each tip in the feed, and how many it unlocks.
+// Returns the position of each tip in the feed, and how many different conclusions it unlocks.
 pub fn expected_feed(grid: Grid, tips: [Tip]) -> List<(Int, Int)> {
   if has_mistake(grid) { return [] }
   now = usable_positions(grid, tips)
   counted = now.map(at => {
     later = usable_positions(follow(grid, tips[at].conclusion), tips)
-    (at, Int(later.count(other => not now.has(other))))
+    var conclusions = List<Fact>()
+    for other in later {
+      if not now.has(other) { conclusions.push_unique(tips[other].conclusion) }
+    }
+
+    (at, Int(conclusions.size))
   })
 
   counted.sorted_by(((at, unlocks)) => (-unlocks, at))
