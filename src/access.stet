@@ -233,3 +233,10 @@ pub fn standings_for(
     (member, Standing(puzzle, tips, attempt, is_idle: attempt.progressed_at <= idle_since))
   })
 }
+
+// Those whose role is exactly solver and who have no grid for the puzzle, in the order they joined.
+pub fn not_started_for(state: State, _: Coach, people: Members, puzzle_id: Str) -> List<Member> {
+  people.list().items.filter(member => {
+    member.role == Role.solver.rank and not state.grids.has((puzzle_id, member.id))
+  })
+}

@@ -403,7 +403,45 @@ test "those who have left the team aren't in the report" {
     (ann, bo, puzzle) = (admit(head, "ann"), admit(head, "bo"), new_puzzle(head))
     for solver in [ann, bo] { _ = upload(solver, puzzle, "") }
     expect set_role(head, ann, "outsider").status() == 200 and bo.delete("/me").status() == 204
-    expect head.get("{puzzle}/stalls").int_at("solvers.size") == 0
+    report = head.get("{puzzle}/stalls")
+    expect report.int_at("solvers.size") == 0 and report.json_at("not_started") == "[]"
+  })
+}
+
+fn names_in(reply: Reply, list: Str) -> List<Text> {
+  List.filled_by(reply.int_at("{list}.size"), at => reply.text_at("{list}.{at}.name"))
+}
+
+test "a coach sees which solvers haven't uploaded a grid" {
+  with_server(() => {
+    head = log_in("head")
+    (ann, bob, cyd) = (admit(head, "ann"), admit(head, "bob"), admit(head, "cyd"))
+    _ = (sign_up("zed"), admit(head, "di", "coach"))
+    puzzle = new_puzzle(head)
+    _ = upload(ann, puzzle, "")
+    _ = upload(bob, new_puzzle(head), "")
+    expect cyd.get("{puzzle}/feed").status() == 200 and cyd.get("{puzzle}/grid").status() == 200
+    report = head.get("{puzzle}/stalls")
+    expect names_in(report, "solvers") == ["ann"]
+    expect names_in(report, "not_started") == ["bob", "cyd"]
+    expect report.int_at("open_cells.0.solvers") == 1
+
+    _ = upload(bob, puzzle, "r1c3=1")
+    expect head.get("{puzzle}/stalls").json_at("not_started")
+      == "[{json.object().put("id", id_of(cyd)).put("name", "cyd").finish()}]"
+    _ = set_role(head, cyd, "outsider")
+    expect head.get("{puzzle}/stalls").json_at("not_started") == "[]"
+  })
+}
+
+test "everyone who hasn't started is listed, in the members' order, even past a page of those" {
+  set_time_limit(5m)
+  with_server(() => {
+    head = log_in("head")
+    names = List.filled_by(201, at => "solver{201 - at}")
+    for name in names { _ = admit(head, name) }
+    expect names_in(head.get("/members?limit=200"), "members")[1..] == names[..199]
+    expect names_in(head.get("{new_puzzle(head)}/stalls"), "not_started") == names
   })
 }
 
@@ -647,6 +685,9 @@ fn expect_report(report: Reply, solvers: [Solver], posted: [Tip]) {
     expect report.text_at("solvers.{at}.digits") == "{grid.digits()}"
     expect report.json_at("solvers.{at}.candidates") == json.encode(grid.candidates())
   }
+
+  waiting = solvers.filter(solver => solver.is_on_team and solver.uploads.is_empty())
+  expect names_in(report, "not_started") == waiting.map(solver => solver.name)
 
   rows = listed.map(((_, _, row)) => row)
   wrong = model.expected_counts(rows, row => row.wrong_cells.map(cell_name))

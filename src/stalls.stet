@@ -27,11 +27,13 @@ data SolverResponse {
 
 SolverResponse is Json { writes_null = true }
 
+data NotStarted { id: Text, name: Text }
 data CellCount { cell: CellName, solvers: Int }
 data FactCount { fact: Fact, solvers: Int }
 
 data StallsResponse {
   solvers: List<SolverResponse>,
+  not_started: List<NotStarted>,
   wrong_cells: List<CellCount>,
   open_cells: List<CellCount>,
   missing_facts: List<FactCount>,
@@ -50,6 +52,8 @@ fn show(coach: Coach, request: Request, id: Str, query: StallsQuery) -> StallsRe
     standings = solvers.map(((_, standing)) => standing)
     StallsResponse {
       solvers: solvers.map(((member, standing)) => describe(member, standing)),
+      not_started: access.not_started_for(state, coach, people, id)
+        .map(member => NotStarted { id: member.id, name: member.name }),
       wrong_cells: tally(standings, it => it.wrong_cells)
         .map(((cell, count)) => CellCount { cell, solvers: count }),
       open_cells: tally(standings, it => it.open_cells)
