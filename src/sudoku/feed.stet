@@ -27,7 +27,27 @@ pub spec fn is_unlocked(tip: Tip, grid: Grid, step: Fact) -> Bool {
 
 // A tip's `unlocks`: how many different conclusions there are among the tips that `step` unlocks.
 pub spec fn count_unlocked(tips: [Tip], grid: Grid, step: Fact) -> Int {
-  SpecSet.of(tips.filter(tip => is_unlocked(tip, grid, step)).map(tip => tip.conclusion)).size()
+  unlocked_conclusions(tips, grid, step).size
+}
+
+spec fn unlocked_conclusions(tips: [Tip], grid: Grid, step: Fact) -> [Fact] {
+  opaque
+
+  claim result.all_distinct(fact => fact)
+  claim every fact: Fact {
+    result.has(fact) == any tip in tips { is_unlocked(tip, grid, step) and tip.conclusion == fact }
+  }
+
+  SpecSet.of(tips.filter(tip => is_unlocked(tip, grid, step)).map(tip => tip.conclusion)).keys()
+}
+
+proof fn same_facts_count_the_same(a: [Fact], b: [Fact]) {
+  require a.all_distinct(fact => fact), b.all_distinct(fact => fact)
+  require every fact: Fact { a.has(fact) == b.has(fact) }
+  claim a.size == b.size
+
+  pigeonhole(a, fact => fact, b)
+  pigeonhole(b, fact => fact, a)
 }
 
 // So what a tip is said to unlock is just what newly appears for a reader who follows it.
@@ -113,13 +133,17 @@ fn rank_usable(grid: Grid, tips: [Tip]) -> List<Entry> {
 
     if not gap.is_ready() { continue }
     step = gap.conclusion
-    unlocks = counts.get(step) else conclusions_opened_by(step, gaps).size
-    prove every i in 0..tips.size {
-      gaps[i].is_closed_by(step) == is_unlocked(tips[i], grid, step)
+    if not counts.has(step) {
+      opened = conclusions_opened_by(step, gaps)
+      prove every i in 0..tips.size {
+        gaps[i].is_closed_by(step) == is_unlocked(tips[i], grid, step)
+      }
+
+      proof same_facts_count_the_same(opened.keys(), unlocked_conclusions(tips, grid, step))
+      counts[step] = opened.size
     }
 
-    counts[step] = unlocks
-    entries.push(Entry { at, unlocks })
+    entries.push(Entry { at, unlocks: counts[step] })
   }
 
   entries.sort_by_int(entry => -entry.unlocks)
@@ -127,6 +151,10 @@ fn rank_usable(grid: Grid, tips: [Tip]) -> List<Entry> {
 }
 
 fn conclusions_opened_by(step: Fact, gaps: [Gap]) -> Set<Fact> {
+  claim every fact: Fact {
+    result.has(fact) == any gap in gaps { gap.is_closed_by(step) and gap.conclusion == fact }
+  }
+
   Set.of(gaps.filter_map(gap => if gap.is_closed_by(step) { gap.conclusion } else { none }))
 }
 
