@@ -1,4 +1,5 @@
 // Which tips a reader is shown, and in what order.
+import ./cells { are_peers, Cell, Digit }
 import ./facts { Fact }
 import ./following { follow, writing_adds_what_is_implied }
 import ./grid { Grid, Status }
@@ -50,6 +51,24 @@ proof fn same_facts_count_the_same(a: [Fact], b: [Fact]) {
   pigeonhole(b, fact => fact, a)
 }
 
+// Posting a copy of a tip never changes any tip's `unlocks`, wherever it comes among the others.
+pub proof fn a_copy_changes_no_count(
+  older: [Tip],
+  newer: [Tip],
+  copied: Tip,
+  grid: Grid,
+  step: Fact,
+) {
+  require (older + newer).has(copied)
+  claim count_unlocked(older + [copied] + newer, grid, step)
+    == count_unlocked(older + newer, grid, step)
+
+  same_facts_count_the_same(
+    unlocked_conclusions(older + [copied] + newer, grid, step),
+    unlocked_conclusions(older + newer, grid, step),
+  )
+}
+
 // So what a tip is said to unlock is just what newly appears for a reader who follows it.
 pub proof fn unlocked_tips_appear(puzzle: Puzzle, grid: Grid, followed: Tip, other: Tip) {
   require grid.status(puzzle) is not :mistake, followed.agrees_with(puzzle)
@@ -86,6 +105,39 @@ pub fn Feed.new(puzzle: Puzzle, grid: Grid, tips: [Tip]) -> Feed {
 
   status = grid.status(puzzle)
   Feed { status, entries: if status is :mistake { [] } else { rank_usable(grid, tips) } }
+}
+
+// Whether two grids differ only in marks for digits that are filled in a peer of the marked cell.
+spec fn differ_only_in_old_marks(first: Grid, second: Grid) -> Bool {
+  every cell: Cell {
+    match (first.squares[cell], second.squares[cell]) {
+      (:penciled(some_marks), :penciled(other_marks)) => every digit: Digit {
+        some_marks.has(digit) == other_marks.has(digit) or any peer: Cell {
+          are_peers(cell, peer) and first.squares[peer] == :filled(digit)
+        }
+      }
+      (square, other) => square == other
+    }
+  }
+}
+
+// In a correct grid, such marks make no difference to the feed.
+pub proof fn old_marks_change_no_feed(puzzle: Puzzle, first: Grid, second: Grid, tips: [Tip]) {
+  require first.status(puzzle) is not :mistake, differ_only_in_old_marks(first, second)
+  claim Feed(puzzle, first, tips) == Feed(puzzle, second, tips)
+
+  prove every fact: Fact { first.holds(fact) == second.holds(fact) }
+  prove first.status(puzzle) == second.status(puzzle)
+  prove every step: Fact {
+    count_unlocked(tips, first, step) == count_unlocked(tips, second, step)
+  } by {
+    same_facts_count_the_same(
+      unlocked_conclusions(tips, first, step),
+      unlocked_conclusions(tips, second, step),
+    )
+  }
+
+  same_members_sorted(rank_usable(first, tips), rank_usable(second, tips), ranks_above)
 }
 
 // This isn't given the puzzle, so neither a count nor the order can give away the solution.
