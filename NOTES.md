@@ -23,19 +23,18 @@ None.
 ## Other rules
 - A server has one team. A coach can also upload a grid and read a feed.
 - Anyone may delete their account, even the last head coach.
-- Nobody can change the role of someone of their own rank. Look-alike names are allowed.
 - A puzzle or a tip is never edited. It's removed and posted again.
 - An upload may leave out givens, but a changed given is a mistake. An empty list of candidates means
   that the cell isn't penciled, and a filled cell's candidates are dropped.
-- An empty cell rules out each digit that's filled in elsewhere in its row, column or box, whether or
-  not it's penciled there, as well as those that its marks leave out. That goes for premises,
-  conclusions, `unlocks`, progress and the stall report, but not for which cells are wrong.
+- A mark for a digit that's filled in the cell's row, column or box is ignored for premises,
+  conclusions, `unlocks`, progress and the stall report, but not for which cells are wrong. It's still
+  shown back as it was sent.
 - A reader isn't told where their mistake is, and guesses aren't limited.
 - A tip's reasoning isn't checked. Its facts only have to be true of the solution.
 - A true tip is accepted even if it repeats another, or no grid could use it, as when it concludes a
   given. Each copy is in the feed when it's usable.
-- A tip's `unlocks` is the number of different conclusions among the tips that it unlocks. Unlocking
-  is one step, and not a whole chain.
+- Unlocking is one step, and not a whole chain. An unlocked tip's conclusion counts in `unlocks` even
+  if a tip that's already usable has it too.
 - A reader's own tips are in their feed when they're usable. Their author and the coaches can list
   them at any time, even with a mistake in their own grid.
 - A solver gets further when they upload a correct grid that holds a fact which none of their earlier
@@ -44,9 +43,8 @@ None.
   `progressed_at`, and its stored grid, if correct, is the only earlier one.
 - In the stall report, the stalled solvers and then the rest are each in order of who has gone
   longest without getting further.
-- The report's `not_started` has every member whose role is exactly `solver` and who has no uploaded
-  grid for that puzzle, in the order of `GET /members`. Reading a grid or a feed isn't starting, and
-  these people aren't in `solvers` or the counts.
+- The report's `not_started` has everyone, however many there are. Reading a grid or a feed isn't
+  starting, and uploading one with a mistake is.
 - A fact isn't counted as missing for a solver with a mistake, or if writing it in would also give
   them the tip's conclusion.
 - Deleting an account deletes its grids. Its puzzles and tips stay, with no author's name.
