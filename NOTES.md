@@ -19,9 +19,14 @@ None.
 8. Posting a copy of a tip never changes any tip's `unlocks`.
 9. I get further exactly when my correct grid holds something that none of my earlier correct ones
    did.
+10. On a guided puzzle, no reply shows me, a solver, a field of someone else's tip that's above my
+    level for it.
+11. My level rises only when I open a tip that's in my feed, by one at a time, and never falls.
+12. What other people have opened makes no difference to any reply that a solver gets.
 
 ## Other rules
-- A server has one team. A coach can also upload a grid and read a feed.
+- A server has one team. A coach can also upload a grid, read a feed and open tips, and is then in
+  the stall report like anyone else.
 - Anyone may delete their account, even the last head coach.
 - A puzzle or a tip is never edited. It's removed and posted again.
 - An upload may leave out givens, but a changed given is a mistake. An empty list of candidates means
@@ -44,9 +49,12 @@ None.
 - In the stall report, the stalled solvers and then the rest are each in order of who has gone
   longest without getting further.
 - The report's `not_started` has everyone, however many there are. Reading a grid or a feed isn't
-  starting, and uploading one with a mistake is.
+  starting. Uploading a grid with a mistake is, and so is opening a tip.
 - A fact isn't counted as missing for a solver with a mistake, or if writing it in would also give
   them the tip's conclusion.
-- Deleting an account deletes its grids. Its puzzles and tips stay, with no author's name.
-- Someone who is made an outsider drops out of the stall report, and has their grids back if they
-  return.
+- A repeat of an opening, by its `idempotency-key`, gets the first reply even if the tip has since
+  left the feed or the grid has a mistake. That shows nothing new, so rules 1 and 3 don't count it.
+  A key lasts a day, and a refused opening doesn't use it up.
+- Deleting an account deletes its grids and levels. Its puzzles and tips stay, with no author's name.
+- Someone who is made an outsider drops out of the stall report, and has their grids and levels back
+  if they return.
