@@ -33,14 +33,20 @@ fn open<T>(stored: Private<T>) -> read T {
 }
 
 // The part of a puzzle that one teammate may see.
-pub data VisiblePuzzle { title: Text, givens: Digits, solution: Digits?, posted_at: Moment }
+pub data VisiblePuzzle {
+  title: Text,
+  givens: Digits,
+  solution: Digits?,
+  posted_at: Moment,
+  guided: Bool,
+}
 
 pub fn read_puzzle(reader: Teammate, stored: Private<PostedPuzzle>) -> VisiblePuzzle {
   claim (result.solution is not none) == (reader.caller.role >= Role.coach.rank)
 
-  PostedPuzzle { title, puzzle, posted_at } = open(stored)
+  PostedPuzzle { title, puzzle, posted_at, guided } = open(stored)
   solution = if is_coach(reader) { some(puzzle.solved()) } else { none }
-  VisiblePuzzle { title, givens: puzzle.givens, solution, posted_at }
+  VisiblePuzzle { title, givens: puzzle.givens, solution, posted_at, guided }
 }
 
 pub fn puzzle_for(state: State, reader: Teammate, id: Str) -> VisiblePuzzle {

@@ -42,6 +42,12 @@ pub fn post_puzzle(coach: TestClient, title: Str = "Warm-up") -> Reply {
 // Posts the sample puzzle, and returns its path.
 pub fn new_puzzle(coach: TestClient) -> Text { "/puzzles/{post_puzzle(coach).text_at("id")}" }
 
+// `guided` is that field's JSON.
+pub fn post_guided_puzzle(coach: TestClient, guided: Str = "true") -> Reply {
+  fields = puzzle_body("Guided", givens, solution)
+  coach.post("/puzzles", "{fields.trim_suffix("}")},\"guided\":{guided}}")
+}
+
 // The premises are separated by spaces.
 pub fn post_tip(
   author: TestClient,

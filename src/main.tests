@@ -8,7 +8,7 @@ import server/scenarios { Reply, TestClient, anonymous, day, kill, start, wait }
 import server/two_worlds
 import ./clients {
   admit, feed_of, id_of, upload, upload_grid, new_puzzle, post_tip, log_in, set_role, post_puzzle,
-  puzzle_body, server_settings, sign_up,
+  post_guided_puzzle, puzzle_body, server_settings, sign_up,
 }
 import ./sudoku/grid { Grid }
 import ./sudoku/model
@@ -442,6 +442,25 @@ test "everyone who hasn't started is listed, in the members' order, even past a 
     for name in names { _ = admit(head, name) }
     expect names_in(head.get("/members?limit=200"), "members")[1..] == names[..199]
     expect names_in(head.get("{new_puzzle(head)}/stalls"), "not_started") == names
+  })
+}
+
+// Guided puzzles
+
+test "a puzzle is guided only if it's posted so, and says which wherever it's shown" {
+  with_server(() => {
+    head = log_in("head")
+    ann = admit(head, "ann")
+    posted = [post_guided_puzzle(head), post_guided_puzzle(head, "false"), post_puzzle(head)]
+    for at, guided in ["true", "false", "false"] {
+      expect posted[at].json_at("guided") == guided
+      for reader in [ann, head] {
+        expect reader.get("/puzzles/{posted[at].text_at("id")}").json_at("guided") == guided
+        expect reader.get("/puzzles").json_at("puzzles.{2 - at}.guided") == guided
+      }
+    }
+
+    for guided in [`"yes"`, "1", "null"] { expect post_guided_puzzle(head, guided).status() == 400 }
   })
 }
 

@@ -96,7 +96,10 @@ spec fn differ_only_in_solutions(first: State, second: State) -> Bool {
   identical(first.tips, second.tips) and identical(first.grids, second.grids) and every id: Text {
     match (posted(first, id), posted(second, id)) {
       (some(a), some(b)) => {
-        a.title == b.title and a.posted_at == b.posted_at and a.puzzle.givens == b.puzzle.givens
+        a.title == b.title
+          and a.posted_at == b.posted_at
+          and a.guided == b.guided
+          and a.puzzle.givens == b.puzzle.givens
       }
       (a, b) => a is none and b is none
     }

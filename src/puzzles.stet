@@ -24,14 +24,15 @@ pub data PuzzleResponse is Json {
   givens: Digits,
   solution: Digits? = none,
   posted_at: Moment,
+  guided: Bool,
 }
 
 fn describe(id: Str, visible: VisiblePuzzle) -> PuzzleResponse {
-  VisiblePuzzle { title, givens, solution, posted_at } = visible
-  PuzzleResponse { id, title, givens, solution, posted_at }
+  VisiblePuzzle { title, givens, solution, posted_at, guided } = visible
+  PuzzleResponse { id, title, givens, solution, posted_at, guided }
 }
 
-data NewPuzzle is Json { title: Title, givens: Digits, solution: Digits }
+data NewPuzzle is Json { title: Title, givens: Digits, solution: Digits, guided: Bool = false }
 
 fn post(coach: Coach, request: Request, new: NewPuzzle) -> Response {
   puzzle = Puzzle(new.givens, new.solution) catch flaw { fail refusal(flaw) }
@@ -41,10 +42,15 @@ fn post(coach: Coach, request: Request, new: NewPuzzle) -> Response {
 
   database.write(request, coach, (state, tx) => {
     id = tx.new_id()
-    posted = PostedPuzzle { title: new.title, puzzle, posted_at: tx.now }
+    posted = PostedPuzzle { title: new.title, puzzle, posted_at: tx.now, guided: new.guided }
     state.puzzles.insert(id, Private(tx.user_id, posted))
-    Created(PuzzleResponse { id, title: new.title, givens: new.givens, posted_at: tx.now })
-      .respond()
+    Created(PuzzleResponse {
+      id,
+      title: new.title,
+      givens: new.givens,
+      posted_at: tx.now,
+      guided: new.guided,
+    }).respond()
   })
 }
 

@@ -15,7 +15,7 @@ const max_tips_per_puzzle_and_author = 1_000
 pub type Title = Text where 1 <= it.char_count() <= 200
 pub type Explanation = Text where it.char_count() <= 2_000
 
-pub data PostedPuzzle { title: Title, puzzle: Puzzle, posted_at: Moment }
+pub data PostedPuzzle { title: Title, puzzle: Puzzle, posted_at: Moment, guided: Bool = false }
 pub data PostedTip { tip: Tip, text: Explanation, posted_at: Moment }
 
 pub data TipIndexes { puzzle_and_author: store.Index<(Text, Text)> }
