@@ -4,6 +4,7 @@ import error
 import server/http
 import server/members { Member, Members }
 import server/private_rows { Private }
+import server/saved_state { Tx }
 import server/verbs
 import ./roles { Role }
 import ./state { PostedPuzzle, PostedTip, State }
@@ -149,16 +150,15 @@ pub fn own_grid(state: State, reader: Teammate, puzzle_id: Str) -> (Grid, Status
   (grid, grid.status(puzzle))
 }
 
-// Returns the row to save for an upload.
-pub fn next_attempt(
-  state: State,
-  solver: Teammate,
-  puzzle_id: Str,
-  grid: Grid,
-  now: Moment,
-) -> Attempt {
-  previous = state.grids.get((puzzle_id, solver.caller.id)).map(stored => open(stored))
-  Attempt(find_puzzle(state, puzzle_id), previous, grid, now)
+fn find_attempt(state: State, puzzle_id: Str, member_id: Str) -> Attempt? {
+  open(try state.grids.get((puzzle_id, member_id)))
+}
+
+// Returns the row to save for an upload. It's private even from its owner, since its hints name
+// conclusions that may still be covered.
+pub fn row_after_upload(state: State, tx: Tx, puzzle_id: Str, grid: Grid) -> Private<Attempt> {
+  previous = find_attempt(state, puzzle_id, tx.user_id)
+  Private(tx.user_id, Attempt(find_puzzle(state, puzzle_id), previous, grid, tx.now))
 }
 
 pub data FeedItem { id: Text, author_id: Text, posted: PostedTip, unlocks: Size }

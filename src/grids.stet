@@ -1,7 +1,6 @@
 // The routes for a teammate's own grid.
 import json { Json }
 import server/http { Request, Response }
-import server/private_rows { Private }
 import server/saved_state { Tx }
 import server/verbs { Verbs }
 import ./access { Teammate }
@@ -54,8 +53,7 @@ pub fn save(edit state: State, tx: Tx, teammate: Teammate, id: Str, new: Upload)
   }
 
   grid = Grid(access.puzzle_for(state, teammate, id).givens, new.digits, new.candidates)
-  attempt = access.next_attempt(state, teammate, id, grid, tx.now)
-  state.grids.put((id, tx.user_id), Private(tx.user_id, attempt))
+  state.grids.put((id, tx.user_id), access.row_after_upload(state, tx, id, grid))
 }
 
 fn show(reader: Teammate, id: Str) -> GridResponse { describe(database.state(), reader, id) }

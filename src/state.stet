@@ -5,6 +5,7 @@ import server/saved_state { Tx }
 import server/store
 import ./roles { Role }
 import ./sudoku/attempt { Attempt }
+import ./sudoku/hints { Hints }
 import ./sudoku/puzzle { Puzzle }
 import ./sudoku/tip { Tip }
 
@@ -41,7 +42,8 @@ pub type State {
   pub tips: store.Table<(Text, Text), Private<PostedTip>, store.InMemory, TipIndexes> =
     store.Table(),
 
-  // By puzzle and member. Only the latest upload is kept.
+  // By puzzle and member. Only the latest upload is kept. The member's levels are here too, since
+  // opening a tip gives them a grid, and the two are deleted together.
   pub grids: store.Table<(Text, Text), Private<Attempt>, store.InMemory, GridIndexes> =
     store.Table(),
 }
@@ -140,6 +142,16 @@ pub State is saved_state.Stored {
     kept_only_own_grids =
       tx.keeps_rule("only its owner changes a grid, while its puzzle lasts", only_own_grids)
     proved require kept_only_own_grids
+
+    levels_rise = grids.all_changes(before.grids, (_, was, now) => {
+      saved = now else return true
+      attempt = saved.read(private_rows.read_as(saved.owner)) else return false
+      replaced = was else return attempt.hints.can_follow(Hints {})
+      previous = replaced.read(private_rows.read_as(replaced.owner)) else return false
+      attempt.hints.can_follow(previous.hints)
+    })
+
+    tx.guard_rule("a level never falls, and rises by one at a time", levels_rise)
 
     nothing_left = puzzles.all_changes(before.puzzles, (id, _, now) => {
       now is not none or (tips.count_under(id) == 0 and grids.count_under(id) == 0)

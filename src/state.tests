@@ -1,6 +1,6 @@
 // These tests break each rule in `State.rules` on purpose. The routes never do, so nothing else
 // would notice if a rule were weakened or removed.
-import ./sudoku/samples { make_grid, make_tip, sample_puzzle }
+import ./sudoku/samples { make_grid, make_tip, parse_fact, sample_puzzle }
 
 fn posted_puzzle(title: Title) -> Private<PostedPuzzle> {
   Private("cy", PostedPuzzle { title, puzzle: sample_puzzle(), posted_at: Moment.epoch() })
@@ -96,6 +96,22 @@ test "only its owner changes a grid, while its puzzle lasts" {
   expect not is_allowed("cy", :coach, state => state.grids.put(("p", "ann"), changed))
   expect not is_allowed("bo", :solver, state => state.grids.put(("p", "bo"), changed))
   expect not is_allowed("cy", :coach, state => state.grids.remove(("p", "ann")))
+}
+
+// Saves a grid whose owner has opened one conclusion to this level.
+fn set_level(edit state: State, owner: Str, level: Int) {
+  var attempt = Attempt(sample_puzzle(), none, make_grid(""), Moment.epoch())
+  for _ in 0..level { attempt.hints.open(parse_fact("r1c3=4"), Moment.epoch()) }
+  state.grids.put(("p", owner), Private(owner, attempt))
+}
+
+test "a level never falls, and rises by one at a time" {
+  (was, now) = (each(0..4), each(0..4))
+  var before = sample_state()
+  set_level(edit before, "ann", was)
+  expect is_allowed_in(before, "ann", :solver, state => set_level(edit state, "ann", now))
+    == (now == was or now == was + 1)
+  expect is_allowed("bo", :solver, state => set_level(edit state, "bo", now)) == (now <= 1)
 }
 
 test "a removed member's grids are deleted, and nothing else is" {

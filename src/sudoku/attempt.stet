@@ -1,7 +1,8 @@
-// A solver's latest grid, and when they last got further.
+// A solver's latest grid, when they last got further, and which tips they've opened.
 import server/store
 import ./facts { Fact }
 import ./grid { Grid }
+import ./hints { Hints }
 import ./known { Known }
 import ./puzzle { Puzzle }
 
@@ -13,6 +14,7 @@ pub data Attempt {
   uploaded_at: Moment,
   progressed_at: Moment,
   earlier_facts: Known = Known.empty(),
+  hints: Hints = Hints {},
 }
 
 pub Attempt is store.Row { removed = ["best_score"] }
@@ -24,7 +26,7 @@ pub fn Attempt.new(puzzle: Puzzle, previous: Attempt?, grid: Grid, now: Moment) 
   earlier_facts = last.facts_so_far(puzzle)
   is_further = grid.status(puzzle) is not :mistake and earlier_facts.lacks_fact_of(grid)
   progressed_at = if is_further { now } else { last.progressed_at }
-  Attempt { grid, uploaded_at: now, progressed_at, earlier_facts }
+  Attempt { grid, uploaded_at: now, progressed_at, earlier_facts, hints: last.hints }
 }
 
 fn Attempt.facts_so_far(self, puzzle: Puzzle) -> Known {

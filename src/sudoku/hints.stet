@@ -1,0 +1,28 @@
+// How far a reader has opened the tips of a guided puzzle.
+import ./facts { Fact }
+
+pub const top_level = 3
+
+pub type Level = Int where 0 <= it <= top_level
+
+// `opened_at` is the time of the first opening.
+pub data Hint { level: Level, opened_at: Moment }
+
+// A level belongs to a conclusion, and so outlasts any tip. They're in the order that they were
+// first opened, which their times can't give, since those may tie or go back.
+pub data Hints { by_conclusion: Map<Fact, Hint> = Map() }
+
+pub fn Hints.level_of(self, conclusion: Fact) -> Level {
+  @by_conclusion.get(conclusion)?.level else 0
+}
+
+pub fn Hints.open(edit self, conclusion: Fact, now: Moment) {
+  edit hint = @by_conclusion.get_or_insert(conclusion, Hint { level: 0, opened_at: now })
+  if hint.level < top_level { hint.level += 1 }
+}
+
+// Whether each level is what it was earlier, or one more.
+pub fn Hints.can_follow(self, earlier: Hints) -> Bool {
+  earlier.by_conclusion.all((fact, hint) => hint.level <= @level_of(fact))
+    and @by_conclusion.all((fact, hint) => hint.level <= earlier.level_of(fact) + 1)
+}
