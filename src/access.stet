@@ -1,6 +1,7 @@
 // Who may do what. Handlers look inside rows only through these functions, and don't test the
 // caller themselves.
 import error
+import json { Json }
 import server/http
 import server/members { Member, Members }
 import server/private_rows { Private }
@@ -9,9 +10,11 @@ import server/verbs
 import ./roles { Role }
 import ./state { PostedPuzzle, PostedTip, State }
 import ./sudoku/attempt { Attempt }
-import ./sudoku/cells { Digits }
+import ./sudoku/cells { box_of, CellName, Digits }
+import ./sudoku/facts { Fact }
 import ./sudoku/feed { count_unlocked, Feed, is_usable }
 import ./sudoku/grid { Grid, Status }
+import ./sudoku/hints { Hints, Level }
 import ./sudoku/puzzle { Puzzle }
 import ./sudoku/stall { Standing }
 import ./sudoku/tip { Tip }
@@ -161,7 +164,76 @@ pub fn row_after_upload(state: State, tx: Tx, puzzle_id: Str, grid: Grid) -> Pri
   Private(tx.user_id, Attempt(find_puzzle(state, puzzle_id), previous, grid, tx.now))
 }
 
-pub data FeedItem { id: Text, author_id: Text, posted: PostedTip, unlocks: Size }
+fn find_hints(state: State, puzzle_id: Str, member_id: Str) -> Hints {
+  find_attempt(state, puzzle_id, member_id)?.hints else Hints {}
+}
+
+pub spec fn level_for(state: State, puzzle_id: Str, member_id: Str, conclusion: Fact) -> Int {
+  stored = state.grids.row((puzzle_id, member_id)) else return 0
+  open(stored).hints.by_conclusion.get(conclusion)?.level else 0
+}
+
+pub spec fn is_guided(state: State, puzzle_id: Str) -> Bool {
+  state.puzzles.row(puzzle_id) is some(stored) and open(stored).guided
+}
+
+// The part of a tip that a feed shows to one reader.
+pub data VisibleTip {
+  level: Level? = none,
+  box: Int? = none,
+  cell: CellName? = none,
+  premises: List<Fact>? = none,
+  conclusion: Fact? = none,
+  text: Text? = none,
+}
+
+pub VisibleTip is Json
+
+fn whole(posted: PostedTip) -> VisibleTip {
+  VisibleTip { premises: posted.tip.premises, conclusion: posted.tip.conclusion, text: posted.text }
+}
+
+fn covered(posted: PostedTip, level: Level) -> VisibleTip {
+  cell = CellName { cell: posted.tip.conclusion.cell }
+  box = box_of(cell.cell) + 1
+  match level {
+    0 => VisibleTip { level }
+    1 => VisibleTip { level, box }
+    2 => VisibleTip { level, box, cell, premises: posted.tip.premises }
+    3 => VisibleTip { ..whole(posted), level, box, cell }
+  }
+}
+
+// Whether `shown` has every field that's due at this level, as it was posted, and no other.
+spec fn shows_just(shown: VisibleTip, posted: PostedTip, guided: Bool, level: Int) -> Bool {
+  Tip { premises, conclusion } = posted.tip
+  (row, column) = (Int(conclusion.cell) / 9, Int(conclusion.cell) % 9)
+  shown.level == only_if(guided, level)
+    and shown.box == only_if(guided and level >= 1, 3 * (row / 3) + column / 3 + 1)
+    and shown.cell?.cell == only_if(guided and level >= 2, conclusion.cell)
+    and shown.premises == only_if(not guided or level >= 2, premises)
+    and shown.conclusion == only_if(not guided or level == 3, conclusion)
+    and shown.text == only_if(not guided or level == 3, posted.text)
+}
+
+spec fn only_if<T: Exact>(is_shown: Bool, value: T) -> T? {
+  if is_shown { value } else { none }
+}
+
+// Whether `shown` is just what a member's feed should show of a stored tip.
+pub spec fn is_due(
+  state: State,
+  puzzle_id: Str,
+  member_id: Str,
+  tip_id: Str,
+  shown: VisibleTip,
+) -> Bool {
+  stored = state.tips.row((puzzle_id, tip_id)) else return false
+  level = level_for(state, puzzle_id, member_id, open(stored).tip.conclusion)
+  shows_just(shown, open(stored), is_guided(state, puzzle_id), level)
+}
+
+pub data FeedItem { id: Text, author_id: Text, tip: VisibleTip, posted_at: Moment, unlocks: Size }
 
 // This is the only way in which a solver gets someone else's tip.
 pub fn feed_for(state: State, reader: Teammate, puzzle_id: Str) -> (Status, List<FeedItem>) {
@@ -175,8 +247,15 @@ pub fn feed_for(state: State, reader: Teammate, puzzle_id: Str) -> (Status, List
     every item in result.1 {
       state.tips.row((puzzle_id, item.id)) is some(stored)
         and item.author_id == stored.owner
-        and item.posted == open(stored)
-        and is_usable(item.posted.tip, grid)
+        and item.posted_at == open(stored).posted_at
+        and is_usable(open(stored).tip, grid)
+    }
+  }
+
+  // Each is whole, or on a guided puzzle shows just what the reader's level for it allows.
+  claim if succeeds {
+    every item in result.1 {
+      is_due(state, puzzle_id, reader.caller.id, item.id, item.tip)
     }
   }
 
@@ -195,7 +274,8 @@ pub fn feed_for(state: State, reader: Teammate, puzzle_id: Str) -> (Status, List
     (grid, _) = own_grid(state, reader, puzzle_id)
     tips = stored_tips(state, puzzle_id).map(((_, stored)) => open(stored).tip)
     every item in result.1 {
-      item.unlocks == count_unlocked(tips, grid, item.posted.tip.conclusion)
+      state.tips.row((puzzle_id, item.id)) is some(stored)
+        and item.unlocks == count_unlocked(tips, grid, open(stored).tip.conclusion)
     }
   }
 
@@ -214,9 +294,24 @@ pub fn feed_for(state: State, reader: Teammate, puzzle_id: Str) -> (Status, List
   (grid, _) = own_grid(state, reader, puzzle_id)
   rows = find_tips(state, puzzle_id)
   feed = Feed(find_puzzle(state, puzzle_id), grid, rows.map(((_, stored)) => open(stored).tip))
+  guided = puzzle_for(state, reader, puzzle_id).guided
+  hints = find_hints(state, puzzle_id, reader.caller.id)
   items = feed.entries.map(entry => {
     ((_, id), stored) = rows[entry.at]
-    FeedItem { id, author_id: stored.owner, posted: open(stored), unlocks: entry.unlocks }
+    posted = open(stored)
+    tip = if guided {
+      covered(posted, hints.level_of(posted.tip.conclusion))
+    } else {
+      whole(posted)
+    }
+
+    FeedItem {
+      id,
+      author_id: stored.owner,
+      tip,
+      posted_at: posted.posted_at,
+      unlocks: entry.unlocks,
+    }
   })
 
   (feed.status, items)

@@ -4,18 +4,26 @@ import json { Json }
 import server/http { Request }
 import server/members { Members }
 import server/verbs { Verbs }
-import ./access { FeedItem, Teammate }
+import ./access { FeedItem, Teammate, VisibleTip }
 import ./paging { PageSize }
 import ./state { database, State }
 import ./sudoku/grid { Status }
-import ./tips { TipResponse }
 
 pub fn add_routes(edit router: http.Router<Text>) { router.read("GET /puzzles/:id/feed", show) }
 
 pub data FeedQuery { offset: Size = 0, limit: PageSize = 50 }
 pub FeedQuery is http.Query
 
-pub data FeedTip is Json { tip: format.Flat<TipResponse>, unlocks: Int }
+// `author` is a name, or none once they've deleted their account.
+pub data FeedTip {
+  id: Text,
+  author: Text?,
+  tip: format.Flat<VisibleTip>,
+  posted_at: Moment,
+  unlocks: Int,
+}
+
+pub FeedTip is Json { writes_null = true }
 
 // `total` counts all the usable tips, and `tips` is one page of them.
 pub data FeedResponse is Json { status: Status, message: Text, total: Int, tips: List<FeedTip> }
@@ -47,21 +55,20 @@ pub fn page_for(
     status,
     message: message_for(status, has_tips: not usable.is_empty()),
     total: usable.size,
-    tips: page.map(item => FeedTip {
-      tip: format.Flat(tips.describe(people, item.id, item.author_id, item.posted)),
-      unlocks: item.unlocks,
-    }),
+    tips: page.map(item => describe(people, item)),
   }
 }
 
+fn describe(people: Members, item: FeedItem) -> FeedTip {
+  FeedItem { id, author_id, tip, posted_at, unlocks } = item
+  FeedTip { id, author: people.get(author_id)?.name, tip: format.Flat(tip), posted_at, unlocks }
+}
+
 spec fn shows(people: Members, shown: FeedTip, item: FeedItem) -> Bool {
-  tip = shown.tip.value
-  tip.id == item.id
-    and tip.author == people.get(item.author_id)?.name
-    and tip.premises == item.posted.tip.premises
-    and tip.conclusion == item.posted.tip.conclusion
-    and tip.text == item.posted.text
-    and tip.posted_at == item.posted.posted_at
+  shown.id == item.id
+    and shown.author == people.get(item.author_id)?.name
+    and shown.tip.value == item.tip
+    and shown.posted_at == item.posted_at
     and shown.unlocks == item.unlocks
 }
 

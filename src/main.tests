@@ -464,6 +464,66 @@ test "a puzzle is guided only if it's posted so, and says which wherever it's sh
   })
 }
 
+data Team { head: TestClient, ann: TestClient, bob: TestClient, cyd: TestClient }
+
+fn Team.new() -> Team {
+  head = log_in("head")
+  Team { head, ann: admit(head, "ann"), bob: admit(head, "bob"), cyd: admit(head, "cyd") }
+}
+
+// A puzzle's path, and the ids of Bob's four tips. P and P2 share a conclusion, which unlocks R.
+data Lesson { puzzle: Text, p: Text, q: Text, r: Text, p2: Text }
+
+fn Lesson.new(head: TestClient, bob: TestClient, guided: Bool = true) -> Lesson {
+  posted = if guided { post_guided_puzzle(head) } else { post_puzzle(head) }
+  puzzle = "/puzzles/{posted.text_at("id")}"
+  p = post_tip(bob, puzzle, "r5c5<>7 r5c5<>9", "r5c5=5", "Look at the middle.").text_at("id")
+  q = post_tip(bob, puzzle, "", "r3c9<>2").text_at("id")
+  r = post_tip(bob, puzzle, "r5c5=5", "r5c2=2").text_at("id")
+  p2 = post_tip(bob, puzzle, "r5c4=8", "r5c5=5").text_at("id")
+  Lesson { puzzle, p, q, r, p2 }
+}
+
+fn field_names(object: Str) -> Text {
+  json.decode<Map<Text, json.RawJson>>(object).keys().join(" ")
+}
+
+test "a guided feed starts with every tip covered, even for its author and a coach" {
+  with_server(() => {
+    Team { head, ann, bob, .. } = Team()
+    Lesson { puzzle, p, q, p2, .. } = Lesson(head, bob)
+    feed = ann.get("{puzzle}/feed")
+    expect_feed(feed, [p, p2, q], [(0, 1), (1, 1), (2, 0)])
+    for at in 0..3 {
+      expect field_names(feed.json_at("tips.{at}")) == "id author level posted_at unlocks"
+      expect feed.int_at("tips.{at}.level") == 0 and feed.text_at("tips.{at}.author") == "bob"
+    }
+
+    for reader in [bob, head] {
+      expect reader.get("{puzzle}/feed").body == feed.body
+      listed = reader.get("{puzzle}/tips")
+      for at in 0..4 {
+        expect field_names(listed.json_at("tips.{at}"))
+          == "id author premises conclusion text posted_at"
+      }
+    }
+
+    expect bob.delete("/me").status() == 204
+    expect ann.get("{puzzle}/feed").body == feed.body.replace(`"bob"`, "null")
+  })
+}
+
+test "an unguided feed has whole tips, with no level, box or cell" {
+  with_server(() => {
+    Team { head, ann, bob, .. } = Team()
+    feed = ann.get("{Lesson(head, bob, guided: false).puzzle}/feed")
+    for at in 0..3 {
+      expect field_names(feed.json_at("tips.{at}"))
+        == "id author premises conclusion text posted_at unlocks"
+    }
+  })
+}
+
 // Secrets
 
 test "a solver can't tell whether someone else has a grid, or what's in it" {
