@@ -317,6 +317,17 @@ pub fn feed_for(state: State, reader: Teammate, puzzle_id: Str) -> (Status, List
   (feed.status, items)
 }
 
+// Returns the row to save when the change's user opens a tip, or none if their grid can't use it.
+pub fn row_after_opening(state: State, tx: Tx, puzzle_id: Str, tip_id: Str) -> Private<Attempt>? {
+  puzzle = find_puzzle(state, puzzle_id)
+  tip = open(try state.tips.get((puzzle_id, tip_id))).tip
+  var attempt = find_attempt(state, puzzle_id, tx.user_id)
+    else Attempt(puzzle, none, Grid.of_givens(puzzle.givens), tx.now)
+  if Feed(puzzle, attempt.grid, [tip]).entries.is_empty() { return none }
+  attempt.hints.open(tip.conclusion, tx.now)
+  Private(tx.user_id, attempt)
+}
+
 // This is the only way to see someone else's grid. It leaves out those who have left the team.
 pub fn standings_for(
   state: State,

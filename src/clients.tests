@@ -78,3 +78,13 @@ pub fn feed_of(reader: TestClient, puzzle: Str, query: Str = "") -> List<Text> {
   feed = reader.get("{puzzle}/feed{query}")
   List.filled_by(feed.int_at("tips.size"), at => feed.text_at("tips.{at}.conclusion"))
 }
+
+pub fn open_tip(reader: TestClient, puzzle: Str, tip_id: Str) -> Reply {
+  reader.post("{puzzle}/feed/{tip_id}/open", "")
+}
+
+// The levels of the tips in the reader's feed, in order.
+pub fn levels_of(reader: TestClient, puzzle: Str) -> List<Int> {
+  feed = reader.get("{puzzle}/feed")
+  List.filled_by(feed.int_at("tips.size"), at => feed.int_at("tips.{at}.level"))
+}

@@ -1,15 +1,20 @@
-// The route for a teammate's feed.
+// The routes for a teammate's feed, and for opening its tips on a guided puzzle.
+import error
 import format
 import json { Json }
-import server/http { Request }
+import server/http { Request, Response }
 import server/members { Members }
+import server/saved_state { Tx }
 import server/verbs { Verbs }
 import ./access { FeedItem, Teammate, VisibleTip }
 import ./paging { PageSize }
 import ./state { database, State }
 import ./sudoku/grid { Status }
 
-pub fn add_routes(edit router: http.Router<Text>) { router.read("GET /puzzles/:id/feed", show) }
+pub fn add_routes(edit router: http.Router<Text>) {
+  router.read("GET /puzzles/:id/feed", show)
+  router.write("POST /puzzles/:id/feed/:tip_id/open", open)
+}
 
 pub data FeedQuery { offset: Size = 0, limit: PageSize = 50 }
 pub FeedQuery is http.Query
@@ -59,6 +64,26 @@ pub fn page_for(
   }
 }
 
+fn open(reader: Teammate, request: Request, id: Str, tip_id: Str) -> Response {
+  database.write(request, reader.caller, (state, tx) => {
+    http.json_of(200, open_tip(edit state, tx, reader, id, tip_id))
+  })
+}
+
+pub fn open_tip(edit state: State, tx: Tx, reader: Teammate, id: Str, tip_id: Str) -> FeedTip {
+  if not access.puzzle_for(state, reader, id).guided {
+    fail error.conflict("This puzzle isn't guided.", code: "not_guided")
+  }
+
+  (_, status) = access.own_grid(state, reader, id)
+  if status is :mistake { fail error.conflict("{mistake_message}", code: "mistake") }
+  state.grids.put((id, tx.user_id), error.found(access.row_after_opening(state, tx, id, tip_id)))
+
+  (_, usable) = access.feed_for(state, reader, id)
+  opened = usable.first_where(item => item.id == tip_id) else panic("an opened tip is in the feed")
+  describe(tx.members, opened)
+}
+
 fn describe(people: Members, item: FeedItem) -> FeedTip {
   FeedItem { id, author_id, tip, posted_at, unlocks } = item
   FeedTip { id, author: people.get(author_id)?.name, tip: format.Flat(tip), posted_at, unlocks }
@@ -72,8 +97,11 @@ spec fn shows(people: Members, shown: FeedTip, item: FeedItem) -> Bool {
     and shown.unlocks == item.unlocks
 }
 
+const mistake_message: Literal =
+  "Your grid has a mistake. Mend it and upload it again to get more tips."
+
 table message_for(status: Status, has_tips: Bool) -> Str {
-  :mistake     | _     => "Your grid has a mistake. Mend it and upload it again to get more tips."
+  :mistake     | _     => mistake_message
   :solved      | _     => "You've solved this puzzle."
   :in_progress | true  => "You're ready for these tips."
   :in_progress | false => "No tip fits your grid yet."

@@ -8,7 +8,7 @@ import server/scenarios { Reply, TestClient, anonymous, day, kill, start, wait }
 import server/two_worlds
 import ./clients {
   admit, feed_of, id_of, upload, upload_grid, new_puzzle, post_tip, log_in, set_role, post_puzzle,
-  post_guided_puzzle, puzzle_body, server_settings, sign_up,
+  post_guided_puzzle, puzzle_body, server_settings, sign_up, open_tip, levels_of,
 }
 import ./sudoku/grid { Grid }
 import ./sudoku/model
@@ -524,6 +524,103 @@ test "an unguided feed has whole tips, with no level, box or cell" {
   })
 }
 
+test "each opening shows more of the tips with that conclusion, to that reader alone" {
+  with_server(() => {
+    Team { head, ann, bob, cyd } = Team()
+    Lesson { puzzle, p, p2, .. } = Lesson(head, bob)
+    unopened = cyd.get("{puzzle}/feed").body
+
+    first = open_tip(ann, puzzle, p)
+    expect first.status() == 200 and first.int_at("level") == 1 and first.int_at("box") == 5
+    expect field_names(first.body) == "id author level box posted_at unlocks"
+
+    second = open_tip(ann, puzzle, p2)
+    expect second.body.contains(`"level":2,"box":5,"cell":"r5c5","premises":["r5c4=8"]`)
+    feed = ann.get("{puzzle}/feed")
+    expect levels_of(ann, puzzle) == [2, 2, 0] and feed.json_at("tips.1") == second.body
+    expect feed.json_at("tips.0.premises") == json.encode(["r5c5<>7", "r5c5<>9"])
+    expect field_names(feed.json_at("tips.0"))
+      == "id author level box cell premises posted_at unlocks"
+
+    third = open_tip(ann, puzzle, p)
+    expect third.int_at("level") == 3 and third.text_at("conclusion") == "r5c5=5"
+    expect third.text_at("text") == "Look at the middle."
+    expect field_names(third.body)
+      == "id author level box cell premises conclusion text posted_at unlocks"
+    expect open_tip(ann, puzzle, p).body == third.body
+    expect cyd.get("{puzzle}/feed").body == unopened
+  })
+}
+
+test "a tip that isn't in the feed gets the same 404 as one that doesn't exist, and starts nobody" {
+  with_server(() => {
+    Team { head, ann, bob, .. } = Team()
+    Lesson { puzzle, p, r, .. } = Lesson(head, bob)
+    refusals = [r, "0".repeat(32), Lesson(head, bob).p].map(id => open_tip(ann, puzzle, id))
+    for refusal in refusals {
+      expect refusal.status() == 404 and refusal.body == refusals[0].body
+    }
+
+    expect open_tip(ann, "/puzzles/none", p).status() == 404
+    expect open_tip(sign_up("zed"), puzzle, p).status() == 403
+    expect names_in(head.get("{puzzle}/stalls"), "not_started") == ["ann", "bob", "cyd"]
+  })
+}
+
+test "an unguided puzzle refuses an opening, whatever the grid and the tip are" {
+  with_server(() => {
+    Team { head, ann, bob, cyd } = Team()
+    Lesson { puzzle, p, .. } = Lesson(head, bob, guided: false)
+    _ = upload(cyd, puzzle, "r1c3=1")
+    for refusal in [
+      open_tip(ann, puzzle, p),
+      open_tip(cyd, puzzle, p),
+      open_tip(ann, puzzle, "no"),
+    ] {
+      expect refusal.status() == 409 and refusal.text_at("error") == "not_guided"
+    }
+
+    expect names_in(head.get("{puzzle}/stalls"), "not_started") == ["ann", "bob"]
+  })
+}
+
+test "a mistake stops openings, and levels outlast any upload and a restart" {
+  with_server(() => {
+    Team { head, ann, bob, .. } = Team()
+    Lesson { puzzle, p, q, r, .. } = Lesson(head, bob)
+    for _ in 0..2 { _ = open_tip(ann, puzzle, p) }
+    _ = upload(ann, puzzle, "r1c3=1")
+    for refusal in [open_tip(ann, puzzle, p), open_tip(ann, puzzle, "none")] {
+      expect refusal.status() == 409 and refusal.text_at("error") == "mistake"
+      expect refusal.text_at("message") == ann.get("{puzzle}/feed").text_at("message")
+    }
+
+    _ = upload(ann, puzzle, "r5c5=5")
+    expect_feed(ann.get("{puzzle}/feed"), [q, r], [(0, 0), (1, 0)])
+    expect levels_of(ann, puzzle) == [0, 0] and open_tip(ann, puzzle, p).status() == 404
+
+    kill()
+    start([])
+    _ = upload(ann, puzzle, "")
+    expect levels_of(ann, puzzle) == [2, 2, 0]
+  })
+}
+
+test "an opening that's repeated with its idempotency key gets the first reply, and opens no more" {
+  with_server(() => {
+    Team { head, ann, bob, .. } = Team()
+    Lesson { puzzle, q, .. } = Lesson(head, bob)
+    repeater = ann.with_header("idempotency-key", "k")
+    first = open_tip(repeater, puzzle, q)
+    expect first.int_at("level") == 1 and open_tip(repeater, puzzle, q).body == first.body
+    expect levels_of(ann, puzzle) == [0, 0, 1]
+    expect open_tip(ann.with_header("idempotency-key", "new"), puzzle, q).int_at("level") == 2
+
+    _ = upload(ann, puzzle, "r1c3=1")
+    expect open_tip(repeater, puzzle, q).body == first.body
+  })
+}
+
 // Secrets
 
 test "a solver can't tell whether someone else has a grid, or what's in it" {
@@ -533,7 +630,7 @@ test "a solver can't tell whether someone else has a grid, or what's in it" {
     head = log_in("head")
     (ann, bo, outsider) = (admit(head, "ann"), admit(head, "bo"), sign_up("zed"))
     puzzle = new_puzzle(head)
-    _ = post_tip(ann, puzzle, "", "r1c3=4")
+    tip_id = post_tip(ann, puzzle, "", "r1c3=4").text_at("id")
     _ = post_tip(bo, puzzle, "r1c3=4", "r1c4=6")
     outsiders = [bo, outsider, anonymous()]
     if is_first_upload {
@@ -549,6 +646,7 @@ test "a solver can't tell whether someone else has a grid, or what's in it" {
 
     // Bo has no grid at first, and then the one that Ann may have.
     _ = feed_of(bo, puzzle)
+    for other in outsiders { _ = open_tip(other, puzzle, tip_id) }
     _ = upload(bo, puzzle, "r1c3=4 r1c4:26")
     _ = post_tip(bo, puzzle, "r1c3=4", "r1c6=8")
     worlds.also_get(["{puzzle}/feed?limit=1", "{puzzle}/tips?limit=1"])
@@ -566,6 +664,7 @@ test "an outsider can't tell that there's a puzzle" {
     for outsider in outsiders {
       _ = post_tip(outsider, "/puzzles/{id}", "", "r1c3=2")
       _ = upload(outsider, "/puzzles/{id}", "r1c3=2")
+      _ = open_tip(outsider, "/puzzles/{id}", "none")
     }
   })
 }
@@ -827,6 +926,8 @@ fn set_up_team(name: Str) -> Customer {
   puzzle = "/puzzles/{post_puzzle(coach, "Puzzle of {name}").text_at("id")}"
   _ = post_tip(solver, puzzle, "r1c1=5", "r1c3=4", "Tip of {name}")
   _ = upload(solver, puzzle, "r1c4=6 r1c3:124 r1c6:248")
+  lesson = Lesson(coach, coach)
+  expect open_tip(solver, lesson.puzzle, lesson.p).status() == 200
   expect set_role(coach, dismissed, "outsider").status() == 200
 
   team_routes = "/* except /me /join /login /logout /healthz"

@@ -4,7 +4,7 @@ import error
 import server/private_rows
 import server/saved_state { Tx }
 import ./access { Teammate }
-import ./feeds { FeedQuery, FeedResponse }
+import ./feeds { FeedQuery, FeedResponse, FeedTip }
 import ./grids { GridResponse, Upload }
 import ./paging { PageQuery }
 import ./puzzles { PuzzleResponse, PuzzlesResponse }
@@ -24,6 +24,7 @@ pub type Call =
   | show_grid(id: Text)
   | upload_grid(id: Text, new: Upload)
   | show_feed(id: Text, query: FeedQuery)
+  | open_tip(id: Text, tip_id: Text)
 
 type Outcome =
   | puzzles(PuzzlesResponse)
@@ -32,6 +33,7 @@ type Outcome =
   | tip(TipResponse)
   | grid(GridResponse)
   | feed(FeedResponse)
+  | opened(FeedTip)
   | deleted
   | refused(error.Error)
 
@@ -53,6 +55,7 @@ fn outcome_of(edit state: State, tx: Tx, caller: Teammate, call: Call) -> Outcom
         :grid(grids.describe(state, caller, id))
       }
       :show_feed(id, query) => :feed(feeds.page_for(state, tx.members, caller, id, query))
+      :open_tip(id, tip_id) => :opened(feeds.open_tip(edit state, tx, caller, id, tip_id))
     }
   } catch refusal {
     :refused(refusal)
@@ -110,7 +113,7 @@ spec fn differ_only_in_solutions(first: State, second: State) -> Bool {
 // their grid has a mistake, or whether their tip is false.
 spec fn is_told_of_error(state: State, member: Str, call: Call) -> Bool {
   match call {
-    :show_grid(id) | :show_feed(id, _) => {
+    :show_grid(id) | :show_feed(id, _) | :open_tip(id, _) => {
       puzzle = posted(state, id)?.puzzle else return false
       stored = state.grids.row((id, member)) else return false
       attempt = stored.read(private_rows.read_as(stored.owner)) else return false
