@@ -548,6 +548,7 @@ test "each opening shows more of the tips with that conclusion, to that reader a
     expect field_names(third.body)
       == "id author level box cell premises conclusion text posted_at unlocks"
     expect open_tip(ann, puzzle, p).body == third.body
+    expect head.get("{puzzle}/stalls").int_at("solvers.0.hints_used") == 3
     expect cyd.get("{puzzle}/feed").body == unopened
   })
 }
@@ -618,6 +619,99 @@ test "an opening that's repeated with its idempotency key gets the first reply, 
 
     _ = upload(ann, puzzle, "r1c3=1")
     expect open_tip(repeater, puzzle, q).body == first.body
+  })
+}
+
+// One solver's hints in the report, each as in "r5c5=5 at 2", and their `hints_used`.
+fn hints_in(report: Reply, name: Str) -> (List<Text>, Int) {
+  place = names_in(report, "solvers").find(name) else panic("they aren't in the report")
+  hints = List.filled_by(report.int_at("solvers.{place}.hints.size"), at => {
+    hint = "solvers.{place}.hints.{at}"
+    "{report.text_at("{hint}.fact")} at {report.int_at("{hint}.level")}"
+  })
+
+  (hints, report.int_at("solvers.{place}.hints_used"))
+}
+
+// Each is as in "r5c5=5 (2, 1)", with its `solvers` and `revealed`.
+fn hinted_facts_in(report: Reply) -> List<Text> {
+  List.filled_by(report.int_at("hinted_facts.size"), at => {
+    entry = "hinted_facts.{at}"
+    (solvers, revealed) = (report.int_at("{entry}.solvers"), report.int_at("{entry}.revealed"))
+    "{report.text_at("{entry}.fact")} ({solvers}, {revealed})"
+  })
+}
+
+test "a first opening counts as uploading the givens, and a later one moves no time" {
+  with_server(() => {
+    Team { head, ann, bob, .. } = Team()
+    Lesson { puzzle, q, .. } = Lesson(head, bob)
+    expect open_tip(ann, puzzle, q).int_at("box") == 3
+    first = head.get("{puzzle}/stalls")
+    expect names_in(first, "solvers") == ["ann"]
+      and names_in(first, "not_started") == ["bob", "cyd"]
+    expect first.text_at("solvers.0.digits") == givens
+
+    wait(1m)
+    expect open_tip(ann, puzzle, q).int_at("level") == 2
+    opened_at = first.text_at("solvers.0.hints.0.opened_at")
+    for report in [first, head.get("{puzzle}/stalls")] {
+      for time in ["uploaded_at", "progressed_at", "hints.0.opened_at"] {
+        expect report.text_at("solvers.0.{time}") == opened_at
+      }
+    }
+
+    expect not gets_further(head, ann, puzzle, "")
+  })
+}
+
+test "a level outlasts its tip, and goes for later tips of that puzzle alone" {
+  with_server(() => {
+    Team { head, ann, bob, .. } = Team()
+    Lesson { puzzle, q, .. } = Lesson(head, bob)
+    for _ in 0..2 { _ = open_tip(ann, puzzle, q) }
+    expect bob.delete("{puzzle}/tips/{q}").status() == 204
+    expect hints_in(head.get("{puzzle}/stalls"), "ann") == (["r3c9<>2 at 2"], 2)
+    _ = post_tip(bob, puzzle, "r1c1=5", "r3c9<>2")
+    expect levels_of(ann, puzzle) == [0, 0, 2]
+    expect levels_of(ann, Lesson(head, bob).puzzle) == [0, 0, 0]
+  })
+}
+
+test "the report shows where the team's present members needed help, even once they've solved it" {
+  with_server(() => {
+    Team { head, ann, bob, cyd } = Team()
+    Lesson { puzzle, p, q, r, p2 } = Lesson(head, bob)
+    for id in [q, p, p, p] { _ = open_tip(ann, puzzle, id) }
+    for id in [p2, q, q] { _ = open_tip(cyd, puzzle, id) }
+    _ = upload(cyd, puzzle, "r5c5=5")
+    for _ in 0..3 { _ = open_tip(cyd, puzzle, r) }
+    solved = ann.put("{puzzle}/grid", json.object().put("digits", solution).finish())
+    expect solved.text_at("status") == "solved"
+
+    stalls = "{puzzle}/stalls"
+    report = head.get(stalls)
+    expect hints_in(report, "ann") == (["r3c9<>2 at 1", "r5c5=5 at 3"], 4)
+    expect hints_in(report, "cyd") == (["r5c5=5 at 1", "r3c9<>2 at 2", "r5c2=2 at 3"], 6)
+    expect hinted_facts_in(report) == ["r5c5=5 (2, 1)", "r3c9<>2 (2, 0)", "r5c2=2 (1, 1)"]
+
+    _ = set_role(head, ann, "outsider")
+    expect hinted_facts_in(head.get(stalls)) == ["r5c2=2 (1, 1)", "r3c9<>2 (1, 0)", "r5c5=5 (1, 0)"]
+    _ = set_role(head, ann, "solver")
+    expect head.get(stalls).body == report.body
+    expect cyd.delete("/me").status() == 204
+    expect hinted_facts_in(head.get(stalls)) == ["r5c5=5 (1, 1)", "r3c9<>2 (1, 0)"]
+  })
+}
+
+test "with nothing opened, the report has no hints" {
+  guided = each(true, false)
+  with_server(() => {
+    head = log_in("head")
+    puzzle = Lesson(head, head, guided).puzzle
+    _ = upload(head, puzzle, "")
+    report = head.get("{puzzle}/stalls")
+    expect hints_in(report, "head") == ([], 0) and report.json_at("hinted_facts") == "[]"
   })
 }
 

@@ -8,6 +8,7 @@ import ./state { database }
 import ./sudoku/cells { CellName, Digits }
 import ./sudoku/facts { Fact }
 import ./sudoku/grid { Marks, Status }
+import ./sudoku/hints { hinted_facts, HintedFact, Level }
 import ./sudoku/stall { Reason, Standing, tally }
 
 pub fn add_routes(edit router: http.Router<Text>) { router.read("GET /puzzles/:id/stalls", show) }
@@ -23,10 +24,13 @@ data SolverResponse {
   candidates: Map<CellName, Marks>,
   uploaded_at: Moment,
   progressed_at: Moment,
+  hints: List<HintResponse>,
+  hints_used: Int,
 }
 
 SolverResponse is Json { writes_null = true }
 
+data HintResponse { fact: Fact, level: Level, opened_at: Moment }
 data NotStarted { id: Text, name: Text }
 data CellCount { cell: CellName, solvers: Int }
 data FactCount { fact: Fact, solvers: Int }
@@ -37,6 +41,7 @@ data StallsResponse {
   wrong_cells: List<CellCount>,
   open_cells: List<CellCount>,
   missing_facts: List<FactCount>,
+  hinted_facts: List<HintedFact>,
 }
 
 StallsResponse is Json
@@ -60,12 +65,17 @@ fn show(coach: Coach, request: Request, id: Str, query: StallsQuery) -> StallsRe
         .map(((cell, count)) => CellCount { cell, solvers: count }),
       missing_facts: tally(standings, it => it.missing_facts.keys())
         .map(((fact, count)) => FactCount { fact, solvers: count }),
+      hinted_facts: hinted_facts(standings.map(it => it.attempt.hints)),
     }
   })
 }
 
 fn describe(member: Member, standing: Standing) -> SolverResponse {
   Standing { attempt, status, stalled, usable_tips, wrong_cells, .. } = standing
+  hints = attempt.hints.by_conclusion.map((fact, hint) => {
+    HintResponse { fact, level: hint.level, opened_at: hint.opened_at }
+  })
+
   SolverResponse {
     id: member.id,
     name: member.name,
@@ -77,5 +87,7 @@ fn describe(member: Member, standing: Standing) -> SolverResponse {
     candidates: attempt.grid.candidates(),
     uploaded_at: attempt.uploaded_at,
     progressed_at: attempt.progressed_at,
+    hints,
+    hints_used: hints.sum(hint => hint.level),
   }
 }

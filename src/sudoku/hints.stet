@@ -26,3 +26,21 @@ pub fn Hints.can_follow(self, earlier: Hints) -> Bool {
   earlier.by_conclusion.all((fact, hint) => hint.level <= @level_of(fact))
     and @by_conclusion.all((fact, hint) => hint.level <= earlier.level_of(fact) + 1)
 }
+
+// `revealed` is how many of the `solvers` who opened a fact reached the top level.
+pub data HintedFact { fact: Fact, solvers: Int = 0, revealed: Int = 0 }
+
+// Returns each fact that any of these solvers has opened, with those that needed the most help
+// first.
+pub fn hinted_facts(everyones: [Hints]) -> List<HintedFact> {
+  var counts = Map<Fact, HintedFact>()
+  for hints in everyones {
+    for fact, hint in hints.by_conclusion {
+      edit count = counts.get_or_insert(fact, HintedFact { fact })
+      count.solvers += 1
+      if hint.level == top_level { count.revealed += 1 }
+    }
+  }
+
+  counts.values().sorted_by(it => (-it.solvers, -it.revealed, it.fact.cell, it.fact.digit))
+}
