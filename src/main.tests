@@ -10,9 +10,10 @@ import ./clients {
   admit, feed_of, id_of, upload, upload_grid, new_puzzle, post_tip, log_in, set_role, post_puzzle,
   post_guided_puzzle, puzzle_body, server_settings, sign_up, open_tip, levels_of,
 }
+import ./sudoku/facts { Fact }
 import ./sudoku/grid { Grid }
 import ./sudoku/model
-import ./sudoku/samples { drawn_grid, givens, make_grid, make_tip, solution, true_tip }
+import ./sudoku/samples { drawn_grid, givens, make_grid, make_tip, solution, true_fact, true_tip }
 import ./sudoku/tip { Tip }
 
 with scenarios
@@ -920,8 +921,25 @@ test "the server's feed agrees with a plain version" (actions: Actions) {
   })
 }
 
-// What the plain version knows of one solver: each grid that they uploaded, and when.
-data Solver { name: Text, uploads: List<(Grid, Moment)> = [], is_on_team: Bool = true }
+// What the plain version knows of one solver: each grid that they uploaded and when, and the
+// conclusion of each tip that they opened.
+data Solver {
+  name: Text,
+  uploads: List<(Grid, Moment)> = [],
+  openings: List<Fact> = [],
+  is_on_team: Bool = true,
+}
+
+fn Solver.grid(self) -> Grid {
+  if @uploads.last() is some((grid, _)) { grid } else { make_grid("") }
+}
+
+fn Solver.level_of(self, tip: Tip) -> Int { model.expected_level(@openings, tip.conclusion) }
+
+fn Solver.open(edit self, conclusion: Fact) {
+  if @uploads.is_empty() { @uploads.push((make_grid(""), Clock.now())) }
+  @openings.push(conclusion)
+}
 
 fn Solver.progressed_at(self) -> Moment {
   @uploads[model.last_progress(@uploads.map(((grid, _)) => grid))].1
@@ -1006,6 +1024,105 @@ test "the server's stall report agrees with a plain version" (seed: u64) {
       // No number of these waits makes just ten minutes, where a request's own time would matter.
       wait(70s)
       expect_report(head.get("{puzzle}/stalls"), solvers, posted)
+    }
+  })
+}
+
+const fields_by_level: List<Text> = [
+  "id author level posted_at unlocks",
+  "id author level box posted_at unlocks",
+  "id author level box cell premises posted_at unlocks",
+  "id author level box cell premises conclusion text posted_at unlocks",
+]
+
+fn expect_entry(entry: Str, tip: Tip, level: Int) {
+  (shown, cell) = (json.parse(entry), Int(tip.conclusion.cell))
+  boxes = ["111222333", "444555666", "777888999"].map(row => row.repeat(3)).join("")
+  expect field_names(entry) == fields_by_level[level] and shown.at("level").int() == level
+  if level >= 1 { expect shown.at("box").int() == boxes[cell] - '0' }
+  if level >= 2 {
+    expect shown.at("cell").text() == cell_name(cell)
+    expect shown.at("premises").decode<List<Fact>>() == tip.premises
+  }
+
+  if level == 3 { expect shown.at("conclusion").text() == "{tip.conclusion}" }
+}
+
+fn expect_hints(report: Reply, solvers: [Solver]) {
+  for solver in solvers {
+    if solver.uploads.is_empty() { continue }
+    levels =
+      Set.of(solver.openings).map(fact => (fact, model.expected_level(solver.openings, fact)))
+    (hints, used) = hints_in(report, solver.name)
+    expect hints == levels.map(((fact, level)) => "{fact} at {level}")
+    expect used == levels.sum(((_, level)) => level)
+  }
+
+  expected = model.expected_hinted_facts(solvers.map(solver => solver.openings))
+  expect hinted_facts_in(report)
+    == expected.map(((fact, opened, revealed)) => "{fact} ({opened}, {revealed})")
+}
+
+test "a guided puzzle's feeds, openings and report agree with a plain version" (seed: u64) {
+  set_time_limit(5m)
+  with_server(() => {
+    var rng = random.new(seed), posted = List<Tip>(), ids = List<Text>()
+    var solvers = ["ann", "bo"].map(name => Solver { name })
+    head = log_in("head")
+    clients = solvers.map(solver => admit(head, solver.name))
+    puzzle = "/puzzles/{post_guided_puzzle(head).text_at("id")}"
+
+    for _ in 0..24 {
+      while posted.size < 4 {
+        premises = List.filled_by(rng.below(2), _ => true_fact(edit rng))
+        tip = Tip { premises, conclusion: true_fact(edit rng) }
+        words = premises.map(fact => "{fact}").join(" ")
+        ids.push(post_tip(head, puzzle, words, "{tip.conclusion}").text_at("id"))
+        posted.push(tip)
+      }
+
+      (who, pick) = (rng.below(2), rng.below(4))
+      match rng.below(10) {
+        0..=4 => for _ in 0..=rng.below(3) {
+          grid = solvers[who].grid()
+          reply = open_tip(clients[who], puzzle, ids[pick])
+          if model.expected_feed(grid, posted).first_where(it => it.0 == pick)
+              is some((_, unlocks)) {
+            solvers[who].open(posted[pick].conclusion)
+            expect reply.text_at("id") == ids[pick] and reply.int_at("unlocks") == unlocks
+            expect_entry(reply.body, posted[pick], solvers[who].level_of(posted[pick]))
+          } else {
+            expect reply.status() == if model.has_mistake(grid) { 409 } else { 404 }
+          }
+        }
+        5 | 6 => {
+          grid = drawn_grid(edit rng)
+          expect upload_grid(clients[who], puzzle, grid).status() == 200
+          solvers[who].uploads.push((grid, Clock.now()))
+        }
+        7 | 8 => {
+          expect head.delete("{puzzle}/tips/{ids.remove(pick)}").status() == 204
+          _ = posted.remove(pick)
+        }
+        else => {
+          kill()
+          start([])
+        }
+      }
+
+      for at, solver in solvers {
+        feed = clients[at].get("{puzzle}/feed")
+        expected = model.expected_feed(solver.grid(), posted)
+        expect_feed(feed, ids, expected)
+        for place, (tip, _) in expected {
+          expect_entry(feed.json_at("tips.{place}"), posted[tip], solver.level_of(posted[tip]))
+        }
+      }
+
+      wait(70s)  // As above, this never makes just ten minutes.
+      report = head.get("{puzzle}/stalls")
+      expect_report(report, solvers, posted)
+      expect_hints(report, solvers)
     }
   })
 }

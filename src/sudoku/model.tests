@@ -163,3 +163,21 @@ fn held_facts(grid: Grid) -> Set<Fact> {
 
   found
 }
+
+// Guided puzzles. A reader's `openings` has the conclusion of each tip that they opened, in order.
+
+pub fn expected_level(openings: [Fact], conclusion: Fact) -> Int {
+  min(openings.count(fact => fact == conclusion), 3)
+}
+
+// Each opened fact, how many readers opened it, and how many of those reached level 3.
+pub fn expected_hinted_facts(readers: [List<Fact>]) -> List<(Fact, Int, Int)> {
+  counted = Set.of(readers.flat_map(openings => openings)).map(fact => {
+    revealed = readers.count(openings => expected_level(openings, fact) == 3)
+    (fact, Int(readers.count(openings => openings.has(fact))), Int(revealed))
+  })
+
+  counted.sorted_by(((fact, opened, revealed)) => {
+    (-opened, -revealed, fact.cell / 9, fact.cell % 9, fact.digit)
+  })
+}
