@@ -748,6 +748,61 @@ test "a solver can't tell whether someone else has a grid, or what's in it" {
   })
 }
 
+test "a solver can't tell what someone else has opened, even of their own tips" {
+  set_time_limit(5m)
+  two_worlds.run(with_server, worlds => {
+    Team { head, ann, bob, cyd } = Team()
+    Lesson { puzzle, p, .. } = Lesson(head, bob)
+    _ = worlds.secretly(owner: ann, outsiders: [bob, cyd], () => open_tip(ann, puzzle, p))
+    for other in [bob, cyd] {
+      expect levels_of(other, puzzle) == [0, 0, 0]
+      expect open_tip(other, puzzle, p).int_at("level") == 1
+      _ = upload(other, puzzle, "r1c3=4")
+    }
+
+    for other in [bob, cyd] { _ = post_tip(other, puzzle, "", "r5c5=5") }
+  })
+}
+
+test "a solver can't tell two tips apart by fields that are above their level" {
+  set_time_limit(5m)
+  (level, premises, conclusion) =
+    each((0, "r1c1=5", "r1c3=4"), (1, "r1c1=5", "r4c4=7"), (2, "r5c4=8", "r6c4<>5"))
+
+  // One more opening is meant to tell. So is a trial tip once there's a level to share, as below.
+  var except: List<Str> = ["POST /puzzles/:id/feed/:tip_id/open"]
+  if level > 0 { except.push("POST /puzzles/:id/tips") }
+  two_worlds.run(with_server, worlds => {
+    head = log_in("head")
+    (ann, bob) = (admit(head, "ann"), admit(head, "bob"))
+    puzzle = "/puzzles/{post_guided_puzzle(head).text_at("id")}"
+    posted = worlds.secretly_either(
+      owner: bob,
+      outsiders: [ann],
+      first: () => post_tip(bob, puzzle, "r5c4=8", "r6c4=9", "Look at the middle."),
+      second: () => post_tip(bob, puzzle, premises, conclusion, "Look again."),
+    )
+
+    for _ in 0..level {
+      expect open_tip(ann, puzzle, posted.text_at("id")).status() == 200
+    }
+
+    expect levels_of(ann, puzzle) == [level]
+    _ = upload(ann, puzzle, "r9c1=3")
+    _ = post_tip(ann, puzzle, "", "r9c2=4")
+  }, except)
+}
+
+test "a trial tip that guesses a covered conclusion shares its level, as README.md warns" {
+  with_server(() => {
+    Team { head, ann, bob, .. } = Team()
+    Lesson { puzzle, q, .. } = Lesson(head, bob)
+    _ = open_tip(ann, puzzle, q)
+    for guess in ["r3c9<>4", "r3c9<>2"] { _ = post_tip(ann, puzzle, "", guess) }
+    expect levels_of(ann, puzzle) == [0, 0, 1, 0, 1]
+  })
+}
+
 test "an outsider can't tell that there's a puzzle" {
   set_time_limit(5m)
   two_worlds.run(with_server, worlds => {
@@ -833,6 +888,35 @@ test "a coach's puzzle that races their dismissal is saved first or refused" {
 
     expect statuses[0] is 201 | 403 and statuses[1] == 200
     expect head.get("/puzzles").int_at("puzzles.size") == if statuses[0] == 201 { 1 } else { 0 }
+  })
+}
+
+test "openings that race each other and an upload each count once" {
+  with_server(() => {
+    Team { head, ann, bob, cyd } = Team()
+    Lesson { puzzle, p, p2, .. } = Lesson(head, bob)
+    replies = simulate(only: [], () => tasks.map_index(4, i => match i {
+      0 => open_tip(ann, puzzle, p)
+      1 => open_tip(ann, puzzle, p2)
+      2 => open_tip(cyd, puzzle, p)
+      else => upload(ann, puzzle, "r1c3=4")
+    }))
+
+    expect replies[..2].map(reply => reply.int_at("level")).sorted() == [1, 2]
+    expect levels_of(ann, puzzle) == [2, 2, 0] and levels_of(cyd, puzzle) == [1, 1, 0]
+    expect ann.get("{puzzle}/grid").text_at("digits") == "534" + givens[3..]
+  })
+}
+
+test "whatever fails, an accepted opening is kept, and a retry doesn't open twice" {
+  set_time_limit(5m)
+  with_server(() => {
+    head = log_in("head")
+    Lesson { puzzle, q, .. } = Lesson(head, head)
+    ann = admit(head, "ann").with_header("idempotency-key", "k")
+    reply = simulate(() => open_tip(ann, puzzle, q))
+    if reply.end is :status(200) { expect levels_of(ann, puzzle) == [0, 0, 1] }
+    expect open_tip(ann, puzzle, q).int_at("level") == 1 and levels_of(ann, puzzle) == [0, 0, 1]
   })
 }
 
