@@ -1,5 +1,6 @@
 // Runs the built server on the largest puzzle that its quotas allow: 5,000 tips, each with the most
-// premises and the longest text. It prints how long the heaviest requests take.
+// premises and the longest text, and then on a guided one like it. It prints how long the heaviest
+// requests take.
 import exec
 import json
 import settings
@@ -56,16 +57,11 @@ fn true_facts() -> List<Text> {
   })
 }
 
-fn main() {
-  var server = start()
-  head = enter("/login", "head")
+// Posts a puzzle and all the tips that it can have, and returns its id.
+fn post_largest(head: web.Client, solvers: [web.Client], guided: Bool) -> Text {
   puzzle = json.object().put("title", "Largest").put("givens", givens).put("solution", solution)
-  id = send(head, "POST", "/puzzles", puzzle.finish()).at("id").text()
-
-  solvers = List.filled_by(solver_count, at => enter("/join", "solver{at}"))
+  id = send(head, "POST", "/puzzles", puzzle.put("guided", guided).finish()).at("id").text()
   for solver in solvers {
-    member_id = json.parse(solver.get("/me").body).at("id").text()
-    _ = send(head, "PUT", "/members/{member_id}/role", `{"role":"solver"}`)
     _ = send(solver, "PUT", "/puzzles/{id}/grid", json.object().put("digits", givens).finish())
   }
 
@@ -90,6 +86,41 @@ fn main() {
     }
   })
 
+  id
+}
+
+// Every solver opens their first tip all the way, at the same time.
+fn open_together(head: web.Client, solvers: [web.Client], id: Str) {
+  feed = timed_get(solvers[0], "guided feed", "/puzzles/{id}/feed?limit=200")
+  path: Url = "/puzzles/{id}/feed/{feed.at("tips").item(0).at("id").text()}/open"
+  began = Clock.monotonic()
+  _ = tasks.map_index(solver_count, at => {
+    for level in 1..=3 {
+      entry = json.parse(solvers[at].request(path, web.Request { method: "POST" }).body)
+      if entry.at("level").int() != level or entry.at("unlocks").int() != 5 {
+        panic("an opening has the wrong entry")
+      }
+    }
+  })
+
+  Console.print("{3 * solver_count} openings: {Clock.monotonic() - began}")
+  report = timed_get(head, "guided stalls", "/puzzles/{id}/stalls")
+  if report.at("hinted_facts").item(0).at("revealed").int() != solver_count {
+    panic("the report has the wrong count of hints")
+  }
+}
+
+fn main() {
+  var server = start()
+  head = enter("/login", "head")
+
+  solvers = List.filled_by(solver_count, at => enter("/join", "solver{at}"))
+  for solver in solvers {
+    member_id = json.parse(solver.get("/me").body).at("id").text()
+    _ = send(head, "PUT", "/members/{member_id}/role", `{"role":"solver"}`)
+  }
+
+  id = post_largest(head, solvers, guided: false)
   one_more = web.Request { method: "POST", body: :json(`{"premises":[],"conclusion":"r1c3=4"}`) }
   :response(refusal) = head.send("/puzzles/{id}/tips", one_more) else panic("there was no reply")
   if refusal.status != 409 { panic("a tip over the quota wasn't refused") }
@@ -110,5 +141,6 @@ fn main() {
 
   _ = timed_get(solvers[4], "own tips", "/puzzles/{id}/tips?limit=200")
   _ = head.request("/puzzles/{id}", web.Request { method: "DELETE" })
+  open_together(head, solvers, post_largest(head, solvers, guided: true))
   if exec.stop(server, :term, 10s) is not :exited(0) { panic("the server didn't stop cleanly") }
 }
