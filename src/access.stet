@@ -317,12 +317,55 @@ pub fn feed_for(state: State, reader: Teammate, puzzle_id: Str) -> (Status, List
   (feed.status, items)
 }
 
+// Opening a tip with no grid counts as a first upload, of the givens.
+fn attempt_or_first(state: State, tx: Tx, puzzle_id: Str) -> Attempt {
+  claim fails == (state.puzzles.row(puzzle_id) is none)
+  claim if succeeds {
+    identical(result, match state.grids.row((puzzle_id, tx.user_id)) {
+      some(stored) => open(stored)
+      none => Attempt {
+        grid: Grid.of_givens(find_puzzle(state, puzzle_id).givens),
+        uploaded_at: tx.now,
+        progressed_at: tx.now,
+      }
+    })
+  }
+
+  puzzle = find_puzzle(state, puzzle_id)
+  find_attempt(state, puzzle_id, tx.user_id)
+    else Attempt(puzzle, none, Grid.of_givens(puzzle.givens), tx.now)
+}
+
+pub spec fn conclusion_of(state: State, puzzle_id: Str, tip_id: Str) -> Fact? {
+  open(try state.tips.row((puzzle_id, tip_id))).tip.conclusion
+}
+
 // Returns the row to save when the change's user opens a tip, or none if their grid can't use it.
 pub fn row_after_opening(state: State, tx: Tx, puzzle_id: Str, tip_id: Str) -> Private<Attempt>? {
+  claim fails == (state.puzzles.row(puzzle_id) is none)
+  claim if succeeds {
+    grid = attempt_or_first(state, tx, puzzle_id).grid
+    (result is not none)
+      == (grid.status(find_puzzle(state, puzzle_id)) is not :mistake
+        and state.tips.row((puzzle_id, tip_id)) is some(stored)
+        and is_usable(open(stored).tip, grid))
+  }
+
+  // Only that tip's level changes, and not the grid or its times.
+  claim if succeeds and result is some(row) {
+    (was, now) = (attempt_or_first(state, tx, puzzle_id), open(row))
+    row.owner == tx.user_id
+      and identical(now, Attempt { ..was, hints: now.hints })
+      and every fact: Fact {
+        level = was.hints.level_of(fact)
+        now.hints.level_of(fact)
+          == if conclusion_of(state, puzzle_id, tip_id) == fact { min(level + 1, 3) } else { level }
+      }
+  }
+
   puzzle = find_puzzle(state, puzzle_id)
   tip = open(try state.tips.get((puzzle_id, tip_id))).tip
-  var attempt = find_attempt(state, puzzle_id, tx.user_id)
-    else Attempt(puzzle, none, Grid.of_givens(puzzle.givens), tx.now)
+  var attempt = attempt_or_first(state, tx, puzzle_id)
   if Feed(puzzle, attempt.grid, [tip]).entries.is_empty() { return none }
   attempt.hints.open(tip.conclusion, tx.now)
   Private(tx.user_id, attempt)

@@ -66,11 +66,12 @@ pub fn page_for(
 
 fn open(reader: Teammate, request: Request, id: Str, tip_id: Str) -> Response {
   database.write(request, reader.caller, (state, tx) => {
-    http.json_of(200, open_tip(edit state, tx, reader, id, tip_id))
+    raise_level(edit state, tx, reader, id, tip_id)
+    http.json_of(200, entry_for(state, tx.members, reader, id, tip_id))
   })
 }
 
-pub fn open_tip(edit state: State, tx: Tx, reader: Teammate, id: Str, tip_id: Str) -> FeedTip {
+pub fn raise_level(edit state: State, tx: Tx, reader: Teammate, id: Str, tip_id: Str) {
   if not access.puzzle_for(state, reader, id).guided {
     fail error.conflict("This puzzle isn't guided.", code: "not_guided")
   }
@@ -78,10 +79,19 @@ pub fn open_tip(edit state: State, tx: Tx, reader: Teammate, id: Str, tip_id: St
   (_, status) = access.own_grid(state, reader, id)
   if status is :mistake { fail error.conflict("{mistake_message}", code: "mistake") }
   state.grids.put((id, tx.user_id), error.found(access.row_after_opening(state, tx, id, tip_id)))
+}
+
+// The entry for a tip that the reader has just opened.
+pub fn entry_for(state: State, people: Members, reader: Teammate, id: Str, tip_id: Str) -> FeedTip {
+  claim fails == (state.puzzles.row(id) is none)
+  claim if succeeds {
+    result.id == tip_id
+      and any item in access.feed_for(state, reader, id).1 { shows(people, result, item) }
+  }
 
   (_, usable) = access.feed_for(state, reader, id)
   opened = usable.first_where(item => item.id == tip_id) else panic("an opened tip is in the feed")
-  describe(tx.members, opened)
+  describe(people, opened)
 }
 
 fn describe(people: Members, item: FeedItem) -> FeedTip {

@@ -55,7 +55,10 @@ fn outcome_of(edit state: State, tx: Tx, caller: Teammate, call: Call) -> Outcom
         :grid(grids.describe(state, caller, id))
       }
       :show_feed(id, query) => :feed(feeds.page_for(state, tx.members, caller, id, query))
-      :open_tip(id, tip_id) => :opened(feeds.open_tip(edit state, tx, caller, id, tip_id))
+      :open_tip(id, tip_id) => {
+        feeds.raise_level(edit state, tx, caller, id, tip_id)
+        :opened(feeds.entry_for(state, tx.members, caller, id, tip_id))
+      }
     }
   } catch refusal {
     :refused(refusal)
@@ -142,7 +145,7 @@ pub fn solutions_change_no_reply(
 ) -> ProofOnly<Bool> fails nothing {
   claim if tx.user_id == caller.caller.id
       and caller.caller.role < Role.coach.rank
-      and call is not :list_puzzles(_)
+      and call is not :list_puzzles(_) | :open_tip(_, _)
       and differ_only_in_solutions(old first, old second)
       and is_told_of_error(old first, tx.user_id, call)
         == is_told_of_error(old second, tx.user_id, call) {
@@ -151,5 +154,52 @@ pub fn solutions_change_no_reply(
 
   in_first = outcome_of(edit first, tx, caller, call)
   in_second = outcome_of(edit second, tx, caller, call)
+  proof_only(identical(in_first, in_second))
+}
+
+// The same for an opening, which takes too long to prove along with the other calls.
+pub fn solutions_change_no_opening(
+  edit first: State,
+  edit second: State,
+  tx: Tx,
+  caller: Teammate,
+  id: Text,
+  tip_id: Text,
+) -> ProofOnly<Bool> fails nothing {
+  proved require tx.user_id == caller.caller.id and differ_only_in_solutions(first, second)
+  proved require is_told_of_error(first, tx.user_id, :open_tip(id, tip_id))
+    == is_told_of_error(second, tx.user_id, :open_tip(id, tip_id))
+  claim result
+
+  prove (first.puzzles.row(id) is none) == (second.puzzles.row(id) is none)
+  prove if first.puzzles.row(id) is not none {
+    identical(access.own_grid(first, caller, id), access.own_grid(second, caller, id))
+  }
+
+  prove if first.puzzles.row(id) is not none {
+    (access.row_after_opening(first, tx, id, tip_id) is none)
+      == (access.row_after_opening(second, tx, id, tip_id) is none)
+  }
+
+  prove if first.puzzles.row(id) is not none {
+    identical(
+      access.row_after_opening(first, tx, id, tip_id),
+      access.row_after_opening(second, tx, id, tip_id),
+    )
+  }
+
+  in_first = outcome_of(edit first, tx, caller, :open_tip(id, tip_id))
+  in_second = outcome_of(edit second, tx, caller, :open_tip(id, tip_id))
+  prove (in_first is :refused(_)) == (in_second is :refused(_))
+  prove if in_first is :refused(_) { identical(in_first, in_second) }
+  prove differ_only_in_solutions(first, second)
+  prove if in_first is :opened(_) {
+    identical(access.own_grid(first, caller, id), access.own_grid(second, caller, id))
+  }
+
+  prove if in_first is :opened(_) {
+    identical(access.feed_for(first, caller, id), access.feed_for(second, caller, id))
+  }
+
   proof_only(identical(in_first, in_second))
 }

@@ -151,7 +151,8 @@ pub State is saved_state.Stored {
       attempt.hints.can_follow(previous.hints)
     })
 
-    tx.guard_rule("a level never falls, and rises by one at a time", levels_rise)
+    kept_levels_rise = tx.keeps_rule("a level never falls, and rises by one at a time", levels_rise)
+    proved require kept_levels_rise
 
     nothing_left = puzzles.all_changes(before.puzzles, (id, _, now) => {
       now is not none or (tips.count_under(id) == 0 and grids.count_under(id) == 0)

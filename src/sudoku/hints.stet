@@ -17,12 +17,19 @@ pub fn Hints.level_of(self, conclusion: Fact) -> Level {
 }
 
 pub fn Hints.open(edit self, conclusion: Fact, now: Moment) {
+  claim every fact: Fact {
+    was = (old self).level_of(fact)
+    @level_of(fact) == if fact == conclusion { min(was + 1, 3) } else { was }
+  }
+
   edit hint = @by_conclusion.get_or_insert(conclusion, Hint { level: 0, opened_at: now })
   if hint.level < top_level { hint.level += 1 }
 }
 
 // Whether each level is what it was earlier, or one more.
 pub fn Hints.can_follow(self, earlier: Hints) -> Bool {
+  claim result == every fact: Fact { 0 <= @level_of(fact) - earlier.level_of(fact) <= 1 }
+
   earlier.by_conclusion.all((fact, hint) => hint.level <= @level_of(fact))
     and @by_conclusion.all((fact, hint) => hint.level <= earlier.level_of(fact) + 1)
 }
