@@ -340,6 +340,14 @@ pub spec fn conclusion_of(state: State, puzzle_id: Str, tip_id: Str) -> Fact? {
   open(try state.tips.row((puzzle_id, tip_id))).tip.conclusion
 }
 
+// Whether a puzzle is guided, and has this tip in the reader's feed.
+pub spec fn can_open(state: State, reader: Teammate, puzzle_id: Str, tip_id: Str) -> Bool {
+  if not is_guided(state, puzzle_id) { return false }
+  (grid, status) = own_grid(state, reader, puzzle_id) catch _ { return false }
+  stored = state.tips.row((puzzle_id, tip_id)) else return false
+  status is not :mistake and is_usable(open(stored).tip, grid)
+}
+
 // Returns the row to save when the change's user opens a tip, or none if their grid can't use it.
 pub fn row_after_opening(state: State, tx: Tx, puzzle_id: Str, tip_id: Str) -> Private<Attempt>? {
   claim fails == (state.puzzles.row(puzzle_id) is none)

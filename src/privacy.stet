@@ -1,5 +1,5 @@
 // Proves that a solver's replies don't depend on what's hidden from them. Nothing calls this code.
-// Each proof makes one call on two states that differ only in a secret, and compares the outcomes.
+// Most proofs make one call on two states that differ only in a secret, and compare the outcomes.
 import error
 import server/private_rows
 import server/saved_state { Tx }
@@ -10,6 +10,7 @@ import ./paging { PageQuery }
 import ./puzzles { PuzzleResponse, PuzzlesResponse }
 import ./roles { Role }
 import ./state { PostedPuzzle, State }
+import ./sudoku/facts { Fact }
 import ./sudoku/grid { Grid }
 import ./sudoku/tip { Tip }
 import ./tips { NewTip, TipResponse, TipsResponse }
@@ -74,8 +75,8 @@ spec fn differ_only_in_others_grids(first: State, second: State, member: Str) ->
     }
 }
 
-// Whatever grids other people have, a call gets the same reply or refusal. The states are then
-// still alike, so the same goes for any series of calls.
+// Whatever grids other people have, and whatever levels are stored with those, a call gets the same
+// reply or refusal. The states are then still alike, so the same goes for any series of calls.
 pub fn other_grids_change_no_reply(
   edit first: State,
   edit second: State,
@@ -202,4 +203,94 @@ pub fn solutions_change_no_opening(
   }
 
   proof_only(identical(in_first, in_second))
+}
+
+// Any tip in a solver's reply is their own, or shows just the fields that are due at their level.
+pub fn covered_fields_are_in_no_reply(
+  edit state: State,
+  tx: Tx,
+  caller: Teammate,
+  call: Call,
+) -> ProofOnly<Bool> fails nothing {
+  proved require tx.user_id == caller.caller.id and caller.caller.role < Role.coach.rank
+  claim result
+
+  outcome = outcome_of(edit state, tx, caller, call)
+  proof_only(
+    match outcome {
+      :feed(page) => call is :show_feed(id, _) and every shown in page.tips {
+        access.is_due(state, id, tx.user_id, shown.id, shown.tip.value)
+      }
+      :opened(shown) =>
+        call is :open_tip(id, _) and access.is_due(state, id, tx.user_id, shown.id, shown.tip.value)
+      :tips(page) => call is :list_tips(id, _)
+        and every listed in page.tips { state.tips.row((id, listed.id))?.owner == tx.user_id }
+      :tip(sent) => call is :post_tip(_, _, new)
+        and sent.premises == new.premises
+        and sent.conclusion == new.conclusion
+        and sent.text == new.text
+      :puzzles(_) | :puzzle(_) | :grid(_) | :deleted | :refused(_) => true
+    }
+  )
+}
+
+// No other call changes anyone's level for anything.
+pub fn only_openings_change_levels(
+  edit state: State,
+  tx: Tx,
+  caller: Teammate,
+  call: Call,
+  puzzle_id: Text,
+  member: Text,
+  fact: Fact,
+) -> ProofOnly<Bool> fails nothing {
+  proved require call is not :open_tip(_, _)
+  claim result
+
+  spec was = access.level_for(state, puzzle_id, member, fact)
+  _ = outcome_of(edit state, tx, caller, call)
+  proof_only(access.level_for(state, puzzle_id, member, fact) == was)
+}
+
+// An opening raises its caller's level for that tip's conclusion by one, up to 3, and no other.
+pub fn an_opening_raises_one_level(
+  edit state: State,
+  tx: Tx,
+  caller: Teammate,
+  id: Text,
+  tip_id: Text,
+  puzzle_id: Text,
+  member: Text,
+  fact: Fact,
+) -> ProofOnly<Bool> fails nothing {
+  claim result
+
+  spec was = access.level_for(state, puzzle_id, member, fact)
+  spec is_opened =
+    member == tx.user_id and puzzle_id == id and access.conclusion_of(state, id, tip_id) == fact
+  outcome = outcome_of(edit state, tx, caller, :open_tip(id, tip_id))
+  spec rises = outcome is :opened(_) and is_opened and was < 3
+  proof_only(access.level_for(state, puzzle_id, member, fact) == if rises { was + 1 } else { was })
+}
+
+// Just the tips in a guided feed can be opened, on any page, and a refusal changes nothing.
+pub fn just_a_feeds_tips_open(
+  edit state: State,
+  tx: Tx,
+  caller: Teammate,
+  id: Text,
+  tip_id: Text,
+) -> ProofOnly<Bool> fails nothing {
+  proved require tx.user_id == caller.caller.id
+  claim result
+
+  spec before = state
+  outcome = outcome_of(edit state, tx, caller, :open_tip(id, tip_id))
+  proof_only(
+    if access.can_open(before, caller, id, tip_id) {
+      outcome is :opened(shown) and shown.id == tip_id
+    } else {
+      outcome is :refused(_) and identical(state, before)
+    }
+  )
 }
