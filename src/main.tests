@@ -908,6 +908,20 @@ test "openings that race each other and an upload each count once" {
   })
 }
 
+test "two openings at once with the same idempotency key open one level" {
+  with_server(() => {
+    head = log_in("head")
+    puzzle = "/puzzles/{post_guided_puzzle(head).text_at("id")}"
+    tip_id = post_tip(head, puzzle, "", "r1c3=4").text_at("id")
+    repeater = head.with_header("idempotency-key", "k")
+    levels = simulate(only: [], () => tasks.map_index(2, _ => {
+      open_tip(repeater, puzzle, tip_id).int_at("level")
+    }))
+
+    expect levels == [1, 1] and levels_of(head, puzzle) == [1]
+  })
+}
+
 test "whatever fails, an accepted opening is kept, and a retry doesn't open twice" {
   set_time_limit(5m)
   with_server(() => {
