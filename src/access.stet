@@ -14,7 +14,7 @@ import ./sudoku/cells { box_of, CellName, Digits }
 import ./sudoku/facts { Fact }
 import ./sudoku/feed { count_unlocked, Feed, is_usable }
 import ./sudoku/grid { Grid, Status }
-import ./sudoku/hints { Hints, Level }
+import ./sudoku/hints { Hints, Level, top_level }
 import ./sudoku/puzzle { Puzzle }
 import ./sudoku/stall { Standing }
 import ./sudoku/tip { Tip }
@@ -377,6 +377,20 @@ pub fn row_after_opening(state: State, tx: Tx, puzzle_id: Str, tip_id: Str) -> P
   if Feed(puzzle, attempt.grid, [tip]).entries.is_empty() { return none }
   attempt.hints.open(tip.conclusion, tx.now)
   Private(tx.user_id, attempt)
+}
+
+// The part of a hint that's shown to the reader who opened it.
+pub data VisibleHint { fact: Fact?, level: Level, opened_at: Moment }
+pub VisibleHint is Json
+
+// A hint's fact is a tip's conclusion, so it's covered for a solver until they reach the top level.
+pub fn own_hints(state: State, reader: Teammate, puzzle_id: Str) -> List<VisibleHint> {
+  if not state.puzzles.has(puzzle_id) { fail error.not_found() }
+  find_hints(state, puzzle_id, reader.caller.id).by_conclusion.map((fact, hint) => VisibleHint {
+    fact: if hint.level == top_level or is_coach(reader) { some(fact) } else { none },
+    level: hint.level,
+    opened_at: hint.opened_at,
+  })
 }
 
 // This is the only way to see someone else's grid. It leaves out those who have left the team.

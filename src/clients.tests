@@ -83,6 +83,8 @@ pub fn open_tip(reader: TestClient, puzzle: Str, tip_id: Str) -> Reply {
   reader.post("{puzzle}/feed/{tip_id}/open", "")
 }
 
+pub fn hints_of(reader: TestClient, puzzle: Str) -> Reply { reader.get("{puzzle}/hints") }
+
 // The levels of the tips in the reader's feed, in order.
 pub fn levels_of(reader: TestClient, puzzle: Str) -> List<Int> {
   feed = reader.get("{puzzle}/feed")

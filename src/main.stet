@@ -15,6 +15,7 @@ import ./access
 import ./accounts
 import ./feeds
 import ./grids
+import ./look_back
 import ./privacy
 import ./puzzles
 import ./roles { Role }
@@ -33,6 +34,7 @@ fn add_routes(edit router: http.Router<Text>) {
   tips.add_routes(edit router)
   grids.add_routes(edit router)
   feeds.add_routes(edit router)
+  look_back.add_routes(edit router)
   stalls.add_routes(edit router)
   router.health("/healthz", () => true)
 }

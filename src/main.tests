@@ -8,7 +8,7 @@ import server/scenarios { Reply, TestClient, anonymous, day, kill, start, wait }
 import server/two_worlds
 import ./clients {
   admit, feed_of, id_of, upload, upload_grid, new_puzzle, post_tip, log_in, set_role, post_puzzle,
-  post_guided_puzzle, puzzle_body, server_settings, sign_up, open_tip, levels_of,
+  post_guided_puzzle, puzzle_body, server_settings, sign_up, open_tip, levels_of, hints_of,
 }
 import ./sudoku/facts { Fact }
 import ./sudoku/grid { Grid }
@@ -713,6 +713,143 @@ test "with nothing opened, the report has no hints" {
     _ = upload(head, puzzle, "")
     report = head.get("{puzzle}/stalls")
     expect hints_in(report, "head") == ([], 0) and report.json_at("hinted_facts") == "[]"
+  })
+}
+
+// Looking back
+
+const no_hints = `{"hints":[],"hints_used":0}`
+
+// The entries of a look back, each as in "r5c5=5 at 3" or "covered at 1", and its `hints_used`.
+fn looked_back(reply: Reply) -> (List<Text>, Int) {
+  hints = List.filled_by(reply.int_at("hints.size"), at => {
+    level = reply.int_at("hints.{at}.level")
+    fields = field_names(reply.json_at("hints.{at}"))
+    if fields == "level opened_at" { return "covered at {level}" }
+    expect fields == "fact level opened_at"
+    "{reply.text_at("hints.{at}.fact")} at {level}"
+  })
+
+  (hints, reply.int_at("hints_used"))
+}
+
+// Ann opens Q and then P's conclusion all the way, a minute at a time. Returns her look back.
+fn use_hints(ann: TestClient, lesson: Lesson) -> Reply {
+  Lesson { puzzle, p, q, p2, .. } = lesson
+  for id in [q, q, q, p, p2, p] {
+    expect open_tip(ann, puzzle, id).status() == 200
+    wait(1m)
+  }
+
+  hints_of(ann, puzzle)
+}
+
+test "looking back opens nothing, and isn't starting" {
+  with_server(() => {
+    Team { head, ann, bob, .. } = Team()
+    puzzle = Lesson(head, bob).puzzle
+    reply = hints_of(ann, puzzle)
+    expect reply.status() == 200 and reply.body == no_hints
+    expect names_in(head.get("{puzzle}/stalls"), "not_started") == ["ann", "bob", "cyd"]
+    expect levels_of(ann, puzzle) == [0, 0, 0]
+  })
+}
+
+test "looking back lists each opened conclusion once, as the report does" {
+  with_server(() => {
+    Team { head, ann, bob, .. } = Team()
+    lesson = Lesson(head, bob)
+    used = use_hints(ann, lesson)
+    expect looked_back(used) == (["r3c9<>2 at 3", "r5c5=5 at 3"], 6)
+    expect used.json_at("hints") == head.get("{lesson.puzzle}/stalls").json_at("solvers.0.hints")
+    expect open_tip(ann, lesson.puzzle, lesson.p).status() == 200
+    expect hints_of(ann, lesson.puzzle).body == used.body
+  })
+}
+
+test "everyone looks back at just their own hints, for just that puzzle" {
+  with_server(() => {
+    Team { head, ann, bob, cyd } = Team()
+    lesson = Lesson(head, bob)
+    (puzzle, used) = (lesson.puzzle, use_hints(ann, lesson))
+    _ = upload(cyd, puzzle, "r5c5=5")
+    for _ in 0..3 { _ = open_tip(cyd, puzzle, lesson.r) }
+    expect looked_back(hints_of(cyd, puzzle)) == (["r5c2=2 at 3"], 3)
+    expect hints_of(ann, puzzle).body == used.body
+    for other in [bob, head] { expect hints_of(other, puzzle).body == no_hints }
+    for guided in [true, false] {
+      expect hints_of(ann, Lesson(head, bob, guided).puzzle).body == no_hints
+    }
+  })
+}
+
+test "a look back is the same after a mistake, the solution, a tip's removal and a restart" {
+  with_server(() => {
+    Team { head, ann, bob, .. } = Team()
+    lesson = Lesson(head, bob)
+    (puzzle, used) = (lesson.puzzle, use_hints(ann, lesson))
+    expect upload(ann, puzzle, "r1c3=1").text_at("status") == "mistake"
+    expect hints_of(ann, puzzle).body == used.body
+
+    _ = ann.put("{puzzle}/grid", json.object().put("digits", solution).finish())
+    expect ann.get("{puzzle}/feed").int_at("total") == 0
+    expect bob.delete("{puzzle}/tips/{lesson.q}").status() == 204
+    kill()
+    start([])
+    expect hints_of(ann, puzzle).body == used.body
+  })
+}
+
+test "looking back is refused as the feed is, for a role or an unknown puzzle" {
+  with_server(() => {
+    Team { head, ann, bob, .. } = Team()
+    lesson = Lesson(head, bob)
+    (puzzle, used) = (lesson.puzzle, use_hints(ann, lesson))
+    for (caller, path, status) in [
+      (sign_up("zed"), puzzle, 403),
+      (anonymous(), puzzle, 401),
+      (ann, "/puzzles/none", 404),
+    ] {
+      refusal = hints_of(caller, path)
+      expect refusal.status() == status and refusal.body == caller.get("{path}/feed").body
+    }
+
+    _ = set_role(head, ann, "outsider")
+    expect hints_of(ann, puzzle).status() == 403
+    _ = set_role(head, ann, "solver")
+    expect hints_of(ann, puzzle).body == used.body
+    expect head.delete(puzzle).status() == 204
+    expect hints_of(ann, puzzle).status() == 404
+  })
+}
+
+test "looking back doesn't tell a solver a conclusion that's still covered" {
+  with_server(() => {
+    Team { head, ann, bob, .. } = Team()
+    Lesson { puzzle, p, q, .. } = Lesson(head, bob)
+    for id in [q, p, p] { _ = open_tip(ann, puzzle, id) }
+    expect looked_back(hints_of(ann, puzzle)) == (["covered at 1", "covered at 2"], 3)
+    _ = open_tip(ann, puzzle, p)
+    used = hints_of(ann, puzzle)
+    expect looked_back(used) == (["covered at 1", "r5c5=5 at 3"], 4)
+    expect used.text_at("hints.0.opened_at")
+      == head.get("{puzzle}/stalls").text_at("solvers.0.hints.0.opened_at")
+
+    _ = ann.put("{puzzle}/grid", json.object().put("digits", solution).finish())
+    expect bob.delete("{puzzle}/tips/{q}").status() == 204
+    expect hints_of(ann, puzzle).body == used.body
+  })
+}
+
+test "a covered fact is hidden from its tip's author, and shown to a coach while they are one" {
+  with_server(() => {
+    Team { head, bob, .. } = Team()
+    Lesson { puzzle, q, .. } = Lesson(head, bob)
+    _ = open_tip(bob, puzzle, q)
+    for (role, entry) in [("coach", "r3c9<>2 at 1"), ("solver", "covered at 1")] {
+      _ = set_role(head, bob, role)
+      expect looked_back(hints_of(bob, puzzle)) == ([entry], 1)
+    }
   })
 }
 

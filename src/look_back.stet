@@ -1,0 +1,17 @@
+// The route by which a teammate looks back at the hints that they've used.
+import json { Json }
+import server/http
+import server/verbs { Verbs }
+import ./access { Teammate, VisibleHint }
+import ./state { database, State }
+
+pub fn add_routes(edit router: http.Router<Text>) { router.read("GET /puzzles/:id/hints", show) }
+
+pub data HintsResponse is Json { hints: List<VisibleHint>, hints_used: Int }
+
+fn show(reader: Teammate, id: Str) -> HintsResponse { describe(database.state(), reader, id) }
+
+pub fn describe(state: State, reader: Teammate, id: Str) -> HintsResponse {
+  hints = access.own_hints(state, reader, id)
+  HintsResponse { hints, hints_used: hints.sum(hint => hint.level) }
+}
