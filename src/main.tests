@@ -1045,6 +1045,21 @@ test "openings that race each other and an upload each count once" {
   })
 }
 
+test "a look back that races an opening shows all of it or none" {
+  with_server(() => {
+    Team { head, ann, bob, .. } = Team()
+    Lesson { puzzle, q, .. } = Lesson(head, bob)
+    for _ in 0..2 { _ = open_tip(ann, puzzle, q) }
+    replies = simulate(only: [], () => tasks.map_index(2, i => {
+      if i == 0 { open_tip(ann, puzzle, q) } else { hints_of(ann, puzzle) }
+    }))
+
+    (seen, after) = (looked_back(replies[1]), looked_back(hints_of(ann, puzzle)))
+    expect after == (["r3c9<>2 at 3"], 3)
+    expect seen == after or seen == (["covered at 2"], 2)
+  })
+}
+
 test "two openings at once with the same idempotency key open one level" {
   with_server(() => {
     head = log_in("head")
@@ -1286,8 +1301,7 @@ fn expect_entry(entry: Str, tip: Tip, level: Int) {
 fn expect_hints(report: Reply, solvers: [Solver]) {
   for solver in solvers {
     if solver.uploads.is_empty() { continue }
-    levels =
-      Set.of(solver.openings).map(fact => (fact, model.expected_level(solver.openings, fact)))
+    levels = model.expected_hints(solver.openings)
     (hints, used) = hints_in(report, solver.name)
     expect hints == levels.map(((fact, level)) => "{fact} at {level}")
     expect used == levels.sum(((_, level)) => level)
@@ -1298,7 +1312,15 @@ fn expect_hints(report: Reply, solvers: [Solver]) {
     == expected.map(((fact, opened, revealed)) => "{fact} ({opened}, {revealed})")
 }
 
-test "a guided puzzle's feeds, openings and report agree with a plain version" (seed: u64) {
+fn expect_look_back(reply: Reply, solver: Solver) {
+  levels = model.expected_hints(solver.openings)
+  (hints, used) = looked_back(reply)
+  expect hints
+    == levels.map(((fact, level)) => if level == 3 { "{fact} at 3" } else { "covered at {level}" })
+  expect used == levels.sum(((_, level)) => level)
+}
+
+test "a guided puzzle's feeds, openings, hints and report agree with a plain version" (seed: u64) {
   set_time_limit(5m)
   with_server(() => {
     var rng = random.new(seed), posted = List<Tip>(), ids = List<Text>()
@@ -1346,6 +1368,7 @@ test "a guided puzzle's feeds, openings and report agree with a plain version" (
       }
 
       for at, solver in solvers {
+        expect_look_back(hints_of(clients[at], puzzle), solver)
         feed = clients[at].get("{puzzle}/feed")
         expected = model.expected_feed(solver.grid(), posted)
         expect_feed(feed, ids, expected)

@@ -170,6 +170,11 @@ pub fn expected_level(openings: [Fact], conclusion: Fact) -> Int {
   min(openings.count(fact => fact == conclusion), 3)
 }
 
+// Each opened conclusion and its level, in the order that they were first opened.
+pub fn expected_hints(openings: [Fact]) -> List<(Fact, Int)> {
+  Set.of(openings).map(fact => (fact, expected_level(openings, fact)))
+}
+
 // Each opened fact, how many readers opened it, and how many of those reached level 3.
 pub fn expected_hinted_facts(readers: [List<Fact>]) -> List<(Fact, Int, Int)> {
   counted = Set.of(readers.flat_map(openings => openings)).map(fact => {
