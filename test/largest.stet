@@ -1,6 +1,6 @@
 // Runs the built server on the largest puzzle that its quotas allow: 5,000 tips, each with the most
-// premises and the longest text, and then on a guided one like it. It prints how long the heaviest
-// requests take.
+// premises and the longest text, and then on a guided one like it. Last, a solver looks back at the
+// most hints that the puzzle allows. It prints how long the heaviest requests take.
 import exec
 import json
 import settings
@@ -11,6 +11,9 @@ const givens = "53..7....6..195....98....6.8...6...34..8.3..17...2...6.6....28..
 const solution = "534678912672195348198342567859761423426853791713924856961537284287419635345286179"
 const password = "a long password"
 const solver_count = 30
+
+// The true facts that the givens don't hold, which is one for each candidate of each empty cell.
+const open_fact_count = 153
 
 // Starts the server, and waits until it says that it's ready.
 fn start() -> exec.Child {
@@ -57,10 +60,14 @@ fn true_facts() -> List<Text> {
   })
 }
 
+fn post_puzzle(head: web.Client, guided: Bool) -> Text {
+  puzzle = json.object().put("title", "Largest").put("givens", givens).put("solution", solution)
+  send(head, "POST", "/puzzles", puzzle.put("guided", guided).finish()).at("id").text()
+}
+
 // Posts a puzzle and all the tips that it can have, and returns its id.
 fn post_largest(head: web.Client, solvers: [web.Client], guided: Bool) -> Text {
-  puzzle = json.object().put("title", "Largest").put("givens", givens).put("solution", solution)
-  id = send(head, "POST", "/puzzles", puzzle.put("guided", guided).finish()).at("id").text()
+  id = post_puzzle(head, guided)
   for solver in solvers {
     _ = send(solver, "PUT", "/puzzles/{id}/grid", json.object().put("digits", givens).finish())
   }
@@ -110,6 +117,28 @@ fn open_together(head: web.Client, solvers: [web.Client], id: Str) {
   }
 }
 
+// The solver opens every conclusion that a feed can have, all the way, and looks back at them.
+fn look_back_at_all(head: web.Client, solver: web.Client) {
+  id = post_puzzle(head, guided: true)
+  for fact in true_facts() {
+    tip = json.object().put("premises", List<Text>()).put("conclusion", fact)
+    _ = send(head, "POST", "/puzzles/{id}/tips", tip.finish())
+  }
+
+  feed = json.parse(solver.get("/puzzles/{id}/feed?limit=200").body)
+  for tip in feed.at("tips").items() {
+    for _ in 0..3 {
+      _ = send(solver, "POST", "/puzzles/{id}/feed/{tip.at("id").text()}/open")
+    }
+  }
+
+  used = timed_get(solver, "hints", "/puzzles/{id}/hints")
+  if used.at("hints").items().count() != open_fact_count
+      or used.at("hints_used").int() != 3 * open_fact_count {
+    panic("the look back has the wrong count")
+  }
+}
+
 fn main() {
   var server = start()
   head = enter("/login", "head")
@@ -142,5 +171,6 @@ fn main() {
   _ = timed_get(solvers[4], "own tips", "/puzzles/{id}/tips?limit=200")
   _ = head.request("/puzzles/{id}", web.Request { method: "DELETE" })
   open_together(head, solvers, post_largest(head, solvers, guided: true))
+  look_back_at_all(head, solvers[0])
   if exec.stop(server, :term, 10s) is not :exited(0) { panic("the server didn't stop cleanly") }
 }
