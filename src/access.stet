@@ -385,6 +385,20 @@ pub VisibleHint is Json
 
 // A hint's fact is a tip's conclusion, so it's covered for a solver until they reach the top level.
 pub fn own_hints(state: State, reader: Teammate, puzzle_id: Str) -> List<VisibleHint> {
+  claim fails == (state.puzzles.row(puzzle_id) is none)
+  claim if succeeds and state.grids.row((puzzle_id, reader.caller.id)) is none { result.is_empty() }
+
+  // There's an entry for each of the reader's stored hints, in order, and no other.
+  claim if succeeds and state.grids.row((puzzle_id, reader.caller.id)) is some(stored) {
+    opened = open(stored).hints.by_conclusion.entry_list()
+    result.size == opened.size and every at, shown in result {
+      (fact, hint) = (opened[at].key, opened[at].value)
+      shown.level == hint.level
+        and shown.opened_at == hint.opened_at
+        and shown.fact == only_if(hint.level == 3 or reader.caller.role >= Role.coach.rank, fact)
+    }
+  }
+
   if not state.puzzles.has(puzzle_id) { fail error.not_found() }
   find_hints(state, puzzle_id, reader.caller.id).by_conclusion.map((fact, hint) => VisibleHint {
     fact: if hint.level == top_level or is_coach(reader) { some(fact) } else { none },

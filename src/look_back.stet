@@ -12,6 +12,12 @@ pub data HintsResponse is Json { hints: List<VisibleHint>, hints_used: Int }
 fn show(reader: Teammate, id: Str) -> HintsResponse { describe(database.state(), reader, id) }
 
 pub fn describe(state: State, reader: Teammate, id: Str) -> HintsResponse {
+  claim fails == (state.puzzles.row(id) is none)
+  claim if succeeds {
+    result.hints == access.own_hints(state, reader, id)
+      and result.hints_used == result.hints.sum(hint => hint.level)
+  }
+
   hints = access.own_hints(state, reader, id)
   HintsResponse { hints, hints_used: hints.sum(hint => hint.level) }
 }

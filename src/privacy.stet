@@ -6,6 +6,7 @@ import server/saved_state { Tx }
 import ./access { Teammate }
 import ./feeds { FeedQuery, FeedResponse, FeedTip }
 import ./grids { GridResponse, Upload }
+import ./look_back { HintsResponse }
 import ./paging { PageQuery }
 import ./puzzles { PuzzleResponse, PuzzlesResponse }
 import ./roles { Role }
@@ -26,6 +27,7 @@ pub type Call =
   | upload_grid(id: Text, new: Upload)
   | show_feed(id: Text, query: FeedQuery)
   | open_tip(id: Text, tip_id: Text)
+  | show_hints(id: Text)
 
 type Outcome =
   | puzzles(PuzzlesResponse)
@@ -35,6 +37,7 @@ type Outcome =
   | grid(GridResponse)
   | feed(FeedResponse)
   | opened(FeedTip)
+  | hints(HintsResponse)
   | deleted
   | refused(error.Error)
 
@@ -60,6 +63,7 @@ fn outcome_of(edit state: State, tx: Tx, caller: Teammate, call: Call) -> Outcom
         feeds.raise_level(edit state, tx, caller, id, tip_id)
         :opened(feeds.entry_for(state, tx.members, caller, id, tip_id))
       }
+      :show_hints(id) => :hints(look_back.describe(state, caller, id))
     }
   } catch refusal {
     :refused(refusal)
@@ -131,7 +135,8 @@ spec fn is_told_of_error(state: State, member: Str, call: Call) -> Bool {
       puzzle = posted(state, id)?.puzzle else return false
       not Tip { premises: new.premises, conclusion: new.conclusion }.agrees_with(puzzle)
     }
-    :list_puzzles(_) | :show_puzzle(_) | :list_tips(_, _) | :delete_tip(_, _) => false
+    :list_puzzles(_) | :show_puzzle(_) | :list_tips(_, _) | :delete_tip(_, _) | :show_hints(_) =>
+      false
   }
 }
 
@@ -206,6 +211,7 @@ pub fn solutions_change_no_opening(
 }
 
 // Any tip in a solver's reply is their own, or shows just the fields that are due at their level.
+// A look back names only the conclusions that they've opened all the way.
 pub fn covered_fields_are_in_no_reply(
   edit state: State,
   tx: Tx,
@@ -229,6 +235,9 @@ pub fn covered_fields_are_in_no_reply(
         and sent.premises == new.premises
         and sent.conclusion == new.conclusion
         and sent.text == new.text
+      :hints(used) => call is :show_hints(id) and every shown in used.hints {
+        if shown.fact is some(fact) { access.level_for(state, id, tx.user_id, fact) == 3 }
+      }
       :puzzles(_) | :puzzle(_) | :grid(_) | :deleted | :refused(_) => true
     }
   )
@@ -293,4 +302,12 @@ pub fn just_a_feeds_tips_open(
       outcome is :refused(_) and identical(state, before)
     }
   )
+}
+
+// So it opens no tip, and gives nobody the grid that would count as starting.
+pub fn looking_back_changes_nothing(edit state: State, tx: Tx, caller: Teammate, id: Text)
+    fails nothing {
+  claim identical(state, old state)
+
+  _ = outcome_of(edit state, tx, caller, :show_hints(id))
 }
