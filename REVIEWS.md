@@ -46,3 +46,43 @@ Each thing that README.md calls proved was read against its claims. Two said too
 planted slip passed every proof. The code was right, and both slips now fail `stet prove`.
 - "A true tip isn't refused as false" shared a helper with the code, which could have refused any tip.
 - A feed's page could have shown a tip under the wrong name or time.
+
+## 2027-01-07: review, after guided puzzles and looking back
+
+**No bug was found in what the service does.** These were tried on the built server:
+- 6,000 random posts, removals, uploads and openings by four people, with 27 kills. After each, the
+  feed, the look back, progress and the report's hints and missing facts matched a separate model.
+- Strangers and odd input: outsiders, bad tokens, malformed ids and cursors, an opening with a body,
+  repeated JSON names, and the longest text. A stranger named `COACH_NAME` isn't promoted by a restart.
+- Repeats: an opening's key after a restart, a new login or a change of role, and for another tip.
+- Races: eight openings at once, with and without one key, and an opening against an upload and the
+  removal of its tip or puzzle. Six solvers retried openings through 32 kills, and each counted once.
+- Stored data: upgrading from before `not_started` and from before guided puzzles, a linked folder,
+  and a second server on it, which is refused. With its journal cut short, the server starts from
+  what's left and logs that.
+- Size: 5,000 of the largest tips on a guided puzzle with 17 givens, and 60 solvers. A feed or an
+  opening took 0.1 s, and the report 0.7 s. Openings wait for each other, so 180 took up to 13 s.
+
+### For the owner to decide
+Each of these was seen, and SPEC.md doesn't rule it out.
+
+1. **Looking back doesn't say where a nudge was needed.** Ann opened `r5c5=5` twice, so her feed had
+   shown her the cell, and then solved the puzzle. Her entry was just `level` 2 and `opened_at`, and
+   opening the tip again got 404. The ticket asks for the `fact` in every entry. This is NOTES.md's
+   open question, which gives the choices.
+2. **A solver can get a covered answer while the report shows one nudge.** Ann opened a tip once to
+   learn its box, and posted trial tips for that box. The one that came up at level 1 in her feed
+   gave her `r5c5=5`, after 29 requests in all. She removed her tips, and the coach saw only level 1.
+   README.md warns of this. Coaches could be shown how many tips each solver has had refused or has
+   removed.
+3. **The report can miss the one step that a solver needs.** With the tip
+   `r5c5=5, r5c2<>5 → r5c2=2` and a stalled solver on the givens, `missing_facts` was `[]`, since the
+   grid lacks two premises. But writing in `r5c5=5` gives both, and the feed counts it as unlocking
+   that tip. The report could count such a fact too.
+
+### The claims
+Each thing that README.md calls proved was read against its claims. These three slips, planted in a
+copy, passed `stet prove`. The committed code has none of them, and README.md should name the gaps.
+- A puzzle that's posted as guided is stored as unguided, so its tips are shown whole.
+- The refusal to remove someone else's tip gives that tip's covered cell and digit.
+- The list of tips is always empty.
