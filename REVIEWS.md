@@ -86,3 +86,39 @@ copy, passed `stet prove`. The committed code has none of them, and README.md sh
 - A puzzle that's posted as guided is stored as unguided, so its tips are shown whole.
 - The refusal to remove someone else's tip gives that tip's covered cell and digit.
 - The list of tips is always empty.
+
+## 2027-01-07: second review, of accounts, quotas and running short of room
+
+**No bug was found.** This looked where the last review didn't, and left out the check of what's
+called proved. These were tried on the built server, except the clock, which was moved in a scene:
+- Text and repeats: the largest tip with its signs and text escaped, and tips that hold control
+  characters, a password or a real token. The largest replies were repeated byte for byte by their keys.
+- Quotas and lists: 16 callers raced past each quota, which held exactly. All 5,000 tips were listed
+  as posted, to a coach and to each author, and an author who removed theirs while paging missed none.
+- Accounts: a solver with 5,000 grids left during their own uploads, just before a kill. A newcomer who
+  took a deleted member's name got none of their tips, levels or keys. Two coaches raced to set a role.
+- Room: memory filled, a disk that refused writes, and kills while the journal was being rewritten.
+  Nothing accepted was lost, hints kept their order, and retried tips were saved once.
+- Load: 300 solvers read feeds and opened tips at once on puzzles of 5,000 of the largest usable tips.
+  All were answered, the last in 12 s. A stall report for 300 took 1.2 s.
+- The clock, set back two hours over a restart and then run on for a month. Puzzles, tips and hints
+  kept their order, and an opening's key lasted a day.
+- The search for a second solution agreed with a separate solver on 3,382 puzzles, of which 458 had
+  just one. README.md's example runs as it's written.
+
+### For the owner to decide
+Each of these was seen, and SPEC.md doesn't rule it out.
+
+1. **A stolen head coach's account can't be shut out.** After a restart with a new `COACH_NAME`, as
+   README.md advises for a lost account, the new head coach got 403 for dismissing the old one. The old
+   token still read a solution and removed a puzzle. No route changes anyone's password, either. A new
+   `COACH_NAME` could demote the earlier head coaches, and members could be let change their passwords.
+2. **A wrong password can delete an account.** Just after logging in, `DELETE /me` with a wrong
+   `password` got 204. README.md only asks for one after ten minutes, but an app that prompts for it
+   would seem to accept anything, and the grids and levels are gone for good. One that's sent could
+   always be checked.
+3. **The quotas allow far more than memory holds, and README.md gives no size.** With
+   `STET_MEMORY=256M`, one solver filled the server with 15,230 of the largest tips, on 16 puzzles, and
+   a teammate's first upload then got 507. Removing puzzles made room. And with 512M and two puzzles of
+   5,000 such tips, 25 of 30 feeds at once got 503 or 507, though with 1G none did. An author could have
+   a quota across all puzzles, and README.md could say how much memory to give.
