@@ -69,6 +69,62 @@ test "a coach lists the members a page at a time" {
   })
 }
 
+// Each member, as in "ann: solver", in the order that they joined.
+fn roles_seen_by(coach: TestClient) -> List<Text> {
+  page = coach.get("/members")
+  List.filled_by(page.int_at("members.size"), at => {
+    "{page.text_at("members.{at}.name")}: {page.text_at("members.{at}.role")}"
+  })
+}
+
+// Restarts the server with this `COACH_NAME`, and the password that `log_in` uses for it.
+fn start_with_coach(name: Str) {
+  start(["COACH_NAME={name}", "COACH_PASSWORD={name} password"])
+}
+
+test "a start that makes a new head coach shuts out every earlier one" {
+  with_server(() => {
+    head = log_in("head")
+    _ = (admit(head, "ann"), admit(head, "bob"))
+    puzzle = new_puzzle(head)
+    (cyd, _) = (admit(head, "cyd", "head_coach"), admit(head, "dee", "coach"))
+
+    start_with_coach("head2")
+    head2 = log_in("head2")
+    expect roles_seen_by(head2) == [
+      "head: outsider", "ann: solver", "bob: solver", "cyd: outsider", "dee: coach",
+      "head2: head_coach",
+    ]
+    expect head.get(puzzle).status() == 403 and head.delete(puzzle).status() == 403
+    expect head2.get(puzzle).text_at("solution") == solution
+
+    expect set_role(head2, cyd, "head_coach").status() == 200
+    start_with_coach("head2")
+    expect cyd.get("/me").text_at("role") == "head_coach"
+  })
+}
+
+test "a start that makes no account changes no role" {
+  with_server(() => {
+    head = log_in("head")
+    _ = (admit(head, "ann"), admit(head, "bob"))
+    for variables in [
+      ["COACH_NAME=ann", "COACH_PASSWORD=ann password"],
+      ["COACH_NAME=", "COACH_PASSWORD="],
+      ["COACH_NAME=head3", "COACH_PASSWORD=x"],
+    ] {
+      start(variables.map(variable => Text(variable)))
+      expect roles_seen_by(head) == ["head: head_coach", "ann: solver", "bob: solver"]
+    }
+
+    for name in ["head2", "head"] {
+      start_with_coach(name)
+      expect roles_seen_by(log_in("head2"))
+        == ["head: outsider", "ann: solver", "bob: solver", "head2: head_coach"]
+    }
+  })
+}
+
 // Puzzles
 
 test "only a coach posts a puzzle" {
