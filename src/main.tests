@@ -4,7 +4,7 @@ import random
 import tasks
 import server/access_test { Customer }
 import server/request_search
-import server/scenarios { Reply, TestClient, anonymous, day, kill, start, wait }
+import server/scenarios { Reply, TestClient, anonymous, day, kill, power_loss, start, wait }
 import server/two_worlds
 import ./clients {
   admit, feed_of, id_of, upload, upload_grid, new_puzzle, post_tip, log_in, set_role, post_puzzle,
@@ -1182,6 +1182,24 @@ test "whatever fails, an accepted puzzle is kept, and a dismissed solver stays o
   })
 }
 
+test "whatever fails in a start, it makes the only head coach or changes no role" {
+  set_time_limit(5m)
+  with_server(() => {
+    head = log_in("head")
+    (dee, _) = (admit(head, "dee", "coach"), admit(head, "cyd", "head_coach"))
+    simulate(() => start_with_coach("head2"))
+
+    replaced: List<Text> = ["head: outsider", "dee: coach", "cyd: outsider", "head2: head_coach"]
+    roles = roles_seen_by(dee)
+    expect roles == replaced or roles == ["head: head_coach", "dee: coach", "cyd: head_coach"]
+
+    start_with_coach("head2")
+    power_loss()
+    start(["COACH_NAME="])
+    expect roles_seen_by(dee) == replaced
+  })
+}
+
 // A model of the whole service
 
 type Pick = Int where 0 <= it <= 5
@@ -1223,6 +1241,44 @@ test "the server's feed agrees with a plain version" (actions: Actions) {
       }
 
       expect_feed(ann.get("{puzzle}/feed"), ids, model.expected_feed(grid, posted))
+    }
+  })
+}
+
+test "members' roles agree with a plain version, over any starts and changes of role" (seed: u64) {
+  set_time_limit(5m)
+  with_server(() => {
+    var rng = random.new(seed), newest_head = log_in("head")
+    var roles = Map<Text, Text>(), clients = Map<Text, TestClient>()
+    roles["head"] = "head_coach"
+    clients["head"] = newest_head
+
+    for _ in 0..12 {
+      name = ["head", "ann", "bo", "cy", "di", "ed"][rng.below(6)]
+      if rng.below(2) == 0 {
+        is_good_password = rng.below(4) > 0
+        password = if is_good_password { "{name} password" } else { Text("x") }
+        start(["COACH_NAME={name}", "COACH_PASSWORD={password}"])
+        if is_good_password and not roles.has(name) {
+          for other in roles.keys() {
+            if roles[other] == "head_coach" { roles[other] = "outsider" }
+          }
+
+          newest_head = log_in(name)
+          roles[name] = "head_coach"
+          clients[name] = newest_head
+        }
+      } else if roles.get(name) != "head_coach" {
+        if not clients.has(name) { clients[name] = sign_up(name) }
+        roles[name] = ["outsider", "solver", "coach", "head_coach"][rng.below(4)]
+        expect set_role(newest_head, clients[name], roles[name]).status() == 200
+      }
+
+      expect roles_seen_by(newest_head) == roles.map((member, role) => "{member}: {role}")
+      for member, role in roles {
+        expect clients[member].get("/puzzles").status()
+          == if role == "outsider" { 403 } else { 200 }
+      }
     }
   })
 }
