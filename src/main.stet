@@ -28,6 +28,9 @@ import ./tips
 claim never uses private_rows.read_as except [access.open, state.State.rules]
 
 fn add_routes(edit router: http.Router<Text>) {
+  // Only a start may change a member without regard to rank.
+  claim never uses members.allowed_by_app
+
   accounts.add_routes(edit router)
   team.add_routes(edit router)
   puzzles.add_routes(edit router)
@@ -44,7 +47,7 @@ fn sign_in(request: http.SignInRequest) -> auth.SignIn<Text> {
 }
 
 // HOSTS lists the names that the server answers to, and DATA is the folder for its data. COACH_NAME
-// and COACH_PASSWORD make the head coach's account.
+// and COACH_PASSWORD make a head coach's account, which replaces any earlier head coaches.
 fn main() {
   system.private_file_modes()  // so that this machine's other users can't read what it saves
   host = settings.host("HOST") else "127.0.0.1"
@@ -59,7 +62,14 @@ fn main() {
   // Check the settings first, since opening the data may upgrade it, and that can't be undone.
   http_config.validate(host)
   with saved_state.Store = database.open() {
-    members.add_admin_from_env("COACH_NAME", "COACH_PASSWORD", database, Role.head_coach.rank)
+    members.add_admin_from_env_with(
+      "COACH_NAME",
+      "COACH_PASSWORD",
+      database,
+      Role.head_coach.rank,
+      (draft, added) => team.dismiss_other_head_coaches(edit draft.tx, added.id),
+    )
+
     cores.each(config.core_count(port), _ => {
       http.serve(
         host,

@@ -1189,14 +1189,15 @@ test "whatever fails in a start, it makes the only head coach or changes no role
     (dee, _) = (admit(head, "dee", "coach"), admit(head, "cyd", "head_coach"))
     simulate(() => start_with_coach("head2"))
 
-    replaced: List<Text> = ["head: outsider", "dee: coach", "cyd: outsider", "head2: head_coach"]
-    roles = roles_seen_by(dee)
-    expect roles == replaced or roles == ["head: head_coach", "dee: coach", "cyd: head_coach"]
+    // These are sorted, since a clock that's set back can list the new member before older ones.
+    replaced: List<Text> = ["cyd: outsider", "dee: coach", "head2: head_coach", "head: outsider"]
+    roles = roles_seen_by(dee).sorted()
+    expect roles == replaced or roles == ["cyd: head_coach", "dee: coach", "head: head_coach"]
 
     start_with_coach("head2")
     power_loss()
     start(["COACH_NAME="])
-    expect roles_seen_by(dee) == replaced
+    expect roles_seen_by(dee).sorted() == replaced
   })
 }
 

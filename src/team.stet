@@ -4,6 +4,7 @@ import error
 import json { Json }
 import server/http { Request, Response, SignedIn }
 import server/members { Member }
+import server/saved_state { Tx }
 import server/verbs { Verbs }
 import ./access { Coach }
 import ./paging { PageQuery }
@@ -41,4 +42,15 @@ fn set_role(coach: Coach, request: Request, id: Str, new: NewRole) -> Response {
     members.set_role(edit tx, id, new.role.rank, members.as_staff(coach), database)
     http.json_of(200, describe(error.found(tx.members.get(id))))
   })
+}
+
+// Runs in the change by which a start makes a head coach, so that a crash can't leave two. No
+// member may dismiss someone of their own rank, so this goes by the authority of whoever runs the
+// server.
+pub fn dismiss_other_head_coaches(edit tx: Tx, new_id: Str) {
+  for member in tx.members.list().items {
+    if member.role == Role.head_coach.rank and member.id != new_id {
+      members.set_role(edit tx, member.id, Role.outsider.rank, members.allowed_by_app(), database)
+    }
+  }
 }
