@@ -31,6 +31,22 @@ test "an old session needs the password to delete the account" {
   })
 }
 
+test "a new session needs the password too, and a wrong one deletes nothing" {
+  with_server(() => {
+    head = log_in("head")
+    (_, puzzle) = (admit(head, "ann"), new_puzzle(head))
+    ann = log_in("ann")
+    grid = upload(ann, puzzle, "r1c3=4").body
+    for body in [`{"password":"wrong password"}`, `{"password":""}`, ""] {
+      expect ann.call("DELETE", "/me", body).status() == 403
+      expect ann.get("{puzzle}/grid").body == grid
+    }
+
+    expect ann.call("DELETE", "/me", `{"password":"ann password"}`).status() == 204
+    expect ann.get("{puzzle}/grid").status() == 401
+  })
+}
+
 // The team
 
 test "a newcomer is an outsider until a coach lets them in" {
