@@ -27,6 +27,10 @@ import ./tips
 // Stored rows are only read by the rules, and through access.stet, which decides who gets what.
 claim never uses private_rows.read_as except [access.open, state.State.rules]
 
+// Only one route deletes an account, and it excuses no session from giving the password.
+claim never uses members.remove_account except [accounts.leave]
+claim before members.delete_account(password_grace: grace) { grace == 0s }
+
 fn add_routes(edit router: http.Router<Text>) {
   // Only a start may change a member without regard to rank.
   claim never uses members.allowed_by_app

@@ -4,7 +4,9 @@ import random
 import tasks
 import server/access_test { Customer }
 import server/request_search
-import server/scenarios { Reply, TestClient, anonymous, day, kill, power_loss, start, wait }
+import server/scenarios {
+  Reply, TestClient, anonymous, day, kill, move_clock, power_loss, start, wait,
+}
 import server/two_worlds
 import ./clients {
   admit, feed_of, id_of, upload, upload_grid, new_puzzle, post_tip, log_in, set_role, post_puzzle,
@@ -44,6 +46,29 @@ test "a new session needs the password too, and a wrong one deletes nothing" {
 
     expect ann.call("DELETE", "/me", `{"password":"ann password"}`).status() == 204
     expect ann.get("{puzzle}/grid").status() == 401
+  })
+}
+
+test "only its own password deletes an account, whatever the session's age or the clock" {
+  (is_first_session, age) = (each(true, false), each(-1h, 0s, 9m, day))
+  body = each(
+    "",
+    "\{}",
+    `{"password":null}`,
+    `{"password":""}`,
+    `{"password":"Ann password"}`,
+    `{"password":"ann password "}`,
+    `{"password":"head password"}`,
+    `{"name":"head","password":"head password"}`,
+  )
+
+  with_server(() => {
+    joined = sign_up("ann")
+    ann = if is_first_session { joined } else { log_in("ann") }
+    move_clock(age)
+    expect ann.call("DELETE", "/me", body).status() == 403 and ann.get("/me").status() == 200
+    expect ann.call("DELETE", "/me", `{"password":"ann password"}`).status() == 204
+    expect joined.get("/me").status() == 401
   })
 }
 
