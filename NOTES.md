@@ -35,6 +35,7 @@ when they needed help and how much, but not where. The owner could choose to:
 14. Looking back changes nothing. It opens no tip, and doesn't count as starting.
 15. Once a start has made a new head coach, they're the only one, even after a crash, until they make
     another. A start that makes none changes nobody's role.
+16. My account is never deleted without its password.
 
 ## Other rules
 - A server has one team. A coach can also upload a grid, read a feed and open tips, and is then in

@@ -14,6 +14,10 @@ pub fn sign_up(name: Str) -> TestClient { enter("/join", name) }
 
 pub fn log_in(name: Str) -> TestClient { enter("/login", name) }
 
+pub fn delete_account(member: TestClient) -> Reply {
+  member.call("DELETE", "/me", json.object().put("password", "{member.name} password").finish())
+}
+
 pub fn id_of(member: TestClient) -> Text { member.get("/me").text_at("id") }
 
 pub fn set_role(coach: TestClient, member: TestClient, role: Str) -> Reply {

@@ -11,6 +11,7 @@ import server/two_worlds
 import ./clients {
   admit, feed_of, id_of, upload, upload_grid, new_puzzle, post_tip, log_in, set_role, post_puzzle,
   post_guided_puzzle, puzzle_body, server_settings, sign_up, open_tip, levels_of, hints_of,
+  delete_account,
 }
 import ./sudoku/facts { Fact }
 import ./sudoku/grid { Grid }
@@ -29,7 +30,7 @@ test "an old session needs the password to delete the account" {
     ann = sign_up("ann")
     wait(day)
     expect ann.delete("/me").status() == 403
-    expect ann.call("DELETE", "/me", `{"password":"ann password"}`).status() == 204
+    expect delete_account(ann).status() == 204
   })
 }
 
@@ -44,7 +45,7 @@ test "a new session needs the password too, and a wrong one deletes nothing" {
       expect ann.get("{puzzle}/grid").body == grid
     }
 
-    expect ann.call("DELETE", "/me", `{"password":"ann password"}`).status() == 204
+    expect delete_account(ann).status() == 204
     expect ann.get("{puzzle}/grid").status() == 401
   })
 }
@@ -67,7 +68,7 @@ test "only its own password deletes an account, whatever the session's age or th
     ann = if is_first_session { joined } else { log_in("ann") }
     move_clock(age)
     expect ann.call("DELETE", "/me", body).status() == 403 and ann.get("/me").status() == 200
-    expect ann.call("DELETE", "/me", `{"password":"ann password"}`).status() == 204
+    expect delete_account(ann).status() == 204
     expect joined.get("/me").status() == 401
   })
 }
@@ -267,7 +268,7 @@ test "a tip outlasts its author's account, without their name" {
     head = log_in("head")
     (ann, puzzle) = (admit(head, "ann"), new_puzzle(head))
     expect post_tip(ann, puzzle, "", "r1c3=4").text_at("author") == "ann"
-    expect ann.delete("/me").status() == 204
+    expect delete_account(ann).status() == 204
     wait(1m)
     expect head.get("{puzzle}/tips").json_at("tips.0.author") == "null"
   })
@@ -500,7 +501,7 @@ test "those who have left the team aren't in the report" {
     head = log_in("head")
     (ann, bo, puzzle) = (admit(head, "ann"), admit(head, "bo"), new_puzzle(head))
     for solver in [ann, bo] { _ = upload(solver, puzzle, "") }
-    expect set_role(head, ann, "outsider").status() == 200 and bo.delete("/me").status() == 204
+    expect set_role(head, ann, "outsider").status() == 200 and delete_account(bo).status() == 204
     report = head.get("{puzzle}/stalls")
     expect report.int_at("solvers.size") == 0 and report.json_at("not_started") == "[]"
   })
@@ -606,7 +607,7 @@ test "a guided feed starts with every tip covered, even for its author and a coa
       }
     }
 
-    expect bob.delete("/me").status() == 204
+    expect delete_account(bob).status() == 204
     expect ann.get("{puzzle}/feed").body == feed.body.replace(`"bob"`, "null")
   })
 }
@@ -797,7 +798,7 @@ test "the report shows where the team's present members needed help, even once t
     expect hinted_facts_in(head.get(stalls)) == ["r5c2=2 (1, 1)", "r3c9<>2 (1, 0)", "r5c5=5 (1, 0)"]
     _ = set_role(head, ann, "solver")
     expect head.get(stalls).body == report.body
-    expect cyd.delete("/me").status() == 204
+    expect delete_account(cyd).status() == 204
     expect hinted_facts_in(head.get(stalls)) == ["r5c5=5 (1, 1)", "r3c9<>2 (1, 0)"]
   })
 }
@@ -1543,6 +1544,9 @@ test "a guided puzzle's feeds, openings, hints and report agree with a plain ver
 
 // The next two tests find each route by themselves, and learn from this how to make it work.
 fn set_up_team(name: Str) -> Customer {
+  // The solver leaves and joins again, so that a replay of this request has their password.
+  expect delete_account(sign_up(name)).status() == 204
+
   head = log_in("head")
   (coach, solver) = (admit(head, "{name}-coach", "coach"), admit(head, name))
   (outsider, dismissed) = (sign_up("{name}-outsider"), admit(head, "{name}-dismissed"))
