@@ -921,6 +921,47 @@ test "looking back is refused as the feed is, for a role or an unknown puzzle" {
   })
 }
 
+// The entries of a look back as JSON, each without its `opened_at`.
+fn untimed_hints(reply: Reply) -> List<Text> {
+  List.filled_by(reply.int_at("hints.size"), at => {
+    reply.json_at("hints.{at}")
+      .replace(",\"opened_at\":{reply.json_at("hints.{at}.opened_at")}", "")
+  })
+}
+
+test "looking back shows a solver each hint's box, its cell from level 2, and its fact at 3" {
+  with_server(() => {
+    Team { head, ann, bob, .. } = Team()
+    Lesson { puzzle, p, q, .. } = Lesson(head, bob)
+    for id in [q, p, p] { _ = open_tip(ann, puzzle, id) }
+    first = hints_of(ann, puzzle)
+    expect untimed_hints(first) == [`{"level":1,"box":3}`, `{"level":2,"box":5,"cell":"r5c5"}`]
+    expect first.int_at("hints_used") == 3
+
+    _ = open_tip(ann, puzzle, p)
+    second = hints_of(ann, puzzle)
+    expect untimed_hints(second)
+      == [`{"level":1,"box":3}`, `{"level":3,"box":5,"cell":"r5c5","fact":"r5c5=5"}`]
+
+    solved = ann.put("{puzzle}/grid", json.object().put("digits", solution).finish())
+    expect solved.text_at("status") == "solved"
+    expect bob.delete("{puzzle}/tips/{q}").status() == 204
+    expect hints_of(ann, puzzle).body == second.body
+  })
+}
+
+test "a coach looks back at a hint's box, cell and fact, and the report has just its fact" {
+  with_server(() => {
+    Team { head, bob, .. } = Team()
+    Lesson { puzzle, q, .. } = Lesson(head, bob)
+    _ = open_tip(head, puzzle, q)
+    expect untimed_hints(hints_of(head, puzzle))
+      == [`{"level":1,"box":3,"cell":"r3c9","fact":"r3c9<>2"}`]
+    reported = head.get("{puzzle}/stalls").json_at("solvers.0.hints.0")
+    expect field_names(reported) == "fact level opened_at"
+  })
+}
+
 test "looking back doesn't tell a solver a conclusion that's still covered" {
   with_server(() => {
     Team { head, ann, bob, .. } = Team()
