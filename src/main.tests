@@ -1481,11 +1481,14 @@ const fields_by_level: List<Text> = [
   "id author level box cell premises conclusion text posted_at unlocks",
 ]
 
+fn box_number(cell: Int) -> Int {
+  ["111222333", "444555666", "777888999"].map(row => row.repeat(3)).join("")[cell] - '0'
+}
+
 fn expect_entry(entry: Str, tip: Tip, level: Int) {
   (shown, cell) = (json.parse(entry), Int(tip.conclusion.cell))
-  boxes = ["111222333", "444555666", "777888999"].map(row => row.repeat(3)).join("")
   expect field_names(entry) == fields_by_level[level] and shown.at("level").int() == level
-  if level >= 1 { expect shown.at("box").int() == boxes[cell] - '0' }
+  if level >= 1 { expect shown.at("box").int() == box_number(cell) }
   if level >= 2 {
     expect shown.at("cell").text() == cell_name(cell)
     expect shown.at("premises").decode<List<Fact>>() == tip.premises
@@ -1510,10 +1513,14 @@ fn expect_hints(report: Reply, solvers: [Solver]) {
 
 fn expect_look_back(reply: Reply, solver: Solver) {
   levels = model.expected_hints(solver.openings)
-  (hints, used) = looked_back(reply)
-  expect hints
-    == levels.map(((fact, level)) => if level == 3 { "{fact} at 3" } else { "covered at {level}" })
-  expect used == levels.sum(((_, level)) => level)
+  expect untimed_hints(reply) == levels.map(((fact, level)) => {
+    var entry = json.object().put("level", level).put("box", box_number(fact.cell))
+    if level >= 2 { entry = entry.put("cell", cell_name(fact.cell)) }
+    if level == 3 { entry = entry.put("fact", "{fact}") }
+    entry.finish()
+  })
+
+  expect reply.int_at("hints_used") == levels.sum(((_, level)) => level)
 }
 
 test "a guided puzzle's feeds, openings, hints and report agree with a plain version" (seed: u64) {
