@@ -1,14 +1,7 @@
 # Notes
 
 ## Open questions
-**Should looking back name a conclusion that's still covered?** The ticket for `GET /puzzles/:id/hints`
-gives every entry its `fact`. But that's the tip's conclusion, which rule 10 hides below level 3, so
-one opening and a look back would give the answer away, while the report showed only a nudge. Rule 10
-is kept: a solver's entry at level 1 or 2 has its `level` and `opened_at`, and no `fact`. So it says
-when they needed help and how much, but not where. The owner could choose to:
-- give such an entry the `box` and `cell` that its level shows in the feed, which rule 10 allows, or
-- name the fact once the solver's grid holds it. That needs an exception to rule 10, and an upload
-  would then change the list, which the ticket rules out.
+None.
 
 ## Rules that must always hold
 1. I'm shown a tip only when my grid holds all its premises and still lacks its conclusion, and then
@@ -36,6 +29,7 @@ when they needed help and how much, but not where. The owner could choose to:
 15. Once a start has made a new head coach, they're the only one, even after a crash, until they make
     another. A start that makes none changes nobody's role.
 16. My account is never deleted without its password.
+17. Looking back shows me, a solver, no more of a conclusion than my feed would at that level.
 
 ## Other rules
 - A server has one team. A coach can also upload a grid, read a feed and open tips, and is then in
@@ -68,9 +62,9 @@ when they needed help and how much, but not where. The owner could choose to:
 - A repeat of an opening, by its `idempotency-key`, gets the first reply even if the tip has since
   left the feed or the grid has a mistake. That shows nothing new, so rules 1 and 3 don't count it.
   A key lasts a day, and a refused opening doesn't use it up.
-- When a solver looks back, a `fact` below level 3 is left out even if they opened it by a tip of their
-  own. A level doesn't record whose tip was opened, and the list can't depend on which tips are left.
-  Rule 10 doesn't bind a coach, who gets every `fact` of their own, as in the report.
+- When a solver looks back, a `cell` or `fact` above their level is left out even if they opened it by
+  a tip of their own. A level doesn't record whose tip was opened, and the list can't depend on which
+  tips are left.
 - Deleting an account deletes its grids and levels. Its puzzles and tips stay, with no author's name.
 - Someone who is made an outsider drops out of the stall report, and has their grids and levels back
   if they return.

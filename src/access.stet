@@ -207,13 +207,18 @@ fn covered(posted: PostedTip, level: Level) -> VisibleTip {
 // Whether `shown` has every field that's due at this level, as it was posted, and no other.
 spec fn shows_just(shown: VisibleTip, posted: PostedTip, guided: Bool, level: Int) -> Bool {
   Tip { premises, conclusion } = posted.tip
-  (row, column) = (Int(conclusion.cell) / 9, Int(conclusion.cell) % 9)
   shown.level == only_if(guided, level)
-    and shown.box == only_if(guided and level >= 1, 3 * (row / 3) + column / 3 + 1)
+    and shown.box == only_if(guided and level >= 1, box_number(conclusion))
     and shown.cell?.cell == only_if(guided and level >= 2, conclusion.cell)
     and shown.premises == only_if(not guided or level >= 2, premises)
     and shown.conclusion == only_if(not guided or level == 3, conclusion)
     and shown.text == only_if(not guided or level == 3, posted.text)
+}
+
+// Boxes are numbered 1 to 9, in reading order.
+spec fn box_number(fact: Fact) -> Int {
+  (row, column) = (Int(fact.cell) / 9, Int(fact.cell) % 9)
+  3 * (row / 3) + column / 3 + 1
 }
 
 spec fn only_if<T: Exact>(is_shown: Bool, value: T) -> T? {
@@ -380,10 +385,17 @@ pub fn row_after_opening(state: State, tx: Tx, puzzle_id: Str, tip_id: Str) -> P
 }
 
 // The part of a hint that's shown to the reader who opened it.
-pub data VisibleHint { fact: Fact?, level: Level, opened_at: Moment }
+pub data VisibleHint { level: Level, box: Int?, cell: CellName?, fact: Fact?, opened_at: Moment }
 pub VisibleHint is Json
 
-// A hint's fact is a tip's conclusion, so it's covered for a solver until they reach the top level.
+// Whether `shown` has just as much of a conclusion as a feed does at this level.
+pub spec fn tells_just(shown: VisibleHint, conclusion: Fact, level: Int) -> Bool {
+  shown.box == only_if(level >= 1, box_number(conclusion))
+    and shown.cell?.cell == only_if(level >= 2, conclusion.cell)
+    and shown.fact == only_if(level == 3, conclusion)
+}
+
+// A hint's fact is a tip's conclusion, so for a solver it's covered as it is in their feed.
 pub fn own_hints(state: State, reader: Teammate, puzzle_id: Str) -> List<VisibleHint> {
   claim fails == (state.puzzles.row(puzzle_id) is none)
   claim if succeeds and state.grids.row((puzzle_id, reader.caller.id)) is none { result.is_empty() }
@@ -395,15 +407,24 @@ pub fn own_hints(state: State, reader: Teammate, puzzle_id: Str) -> List<Visible
       (fact, hint) = (opened[at].key, opened[at].value)
       shown.level == hint.level
         and shown.opened_at == hint.opened_at
-        and shown.fact == only_if(hint.level == 3 or reader.caller.role >= Role.coach.rank, fact)
+        and tells_just(
+          shown,
+          fact,
+          if reader.caller.role >= Role.coach.rank { 3 } else { hint.level },
+        )
     }
   }
 
   if not state.puzzles.has(puzzle_id) { fail error.not_found() }
-  find_hints(state, puzzle_id, reader.caller.id).by_conclusion.map((fact, hint) => VisibleHint {
-    fact: if hint.level == top_level or is_coach(reader) { some(fact) } else { none },
-    level: hint.level,
-    opened_at: hint.opened_at,
+  find_hints(state, puzzle_id, reader.caller.id).by_conclusion.map((fact, hint) => {
+    shown_level = if is_coach(reader) { top_level } else { hint.level }
+    VisibleHint {
+      level: hint.level,
+      box: if shown_level >= 1 { some(box_of(fact.cell) + 1) } else { none },
+      cell: if shown_level >= 2 { some(CellName { cell: fact.cell }) } else { none },
+      fact: if shown_level == top_level { some(fact) } else { none },
+      opened_at: hint.opened_at,
+    }
   })
 }
 

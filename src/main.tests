@@ -818,13 +818,18 @@ test "with nothing opened, the report has no hints" {
 
 const no_hints = `{"hints":[],"hints_used":0}`
 
-// The entries of a look back, each as in "r5c5=5 at 3" or "covered at 1", and its `hints_used`.
+// The entries of a look back, each as in "box 5 at 1", "r5c5 at 2" or "r5c5=5 at 3", and its
+// `hints_used`.
 fn looked_back(reply: Reply) -> (List<Text>, Int) {
   hints = List.filled_by(reply.int_at("hints.size"), at => {
     level = reply.int_at("hints.{at}.level")
     fields = field_names(reply.json_at("hints.{at}"))
-    if fields == "level opened_at" { return "covered at {level}" }
-    expect fields == "fact level opened_at"
+    if fields == "level box opened_at" { return "box {reply.int_at("hints.{at}.box")} at {level}" }
+    if fields == "level box cell opened_at" {
+      return "{reply.text_at("hints.{at}.cell")} at {level}"
+    }
+
+    expect fields == "level box cell fact opened_at"
     "{reply.text_at("hints.{at}.fact")} at {level}"
   })
 
@@ -859,7 +864,12 @@ test "looking back lists each opened conclusion once, as the report does" {
     lesson = Lesson(head, bob)
     used = use_hints(ann, lesson)
     expect looked_back(used) == (["r3c9<>2 at 3", "r5c5=5 at 3"], 6)
-    expect used.json_at("hints") == head.get("{lesson.puzzle}/stalls").json_at("solvers.0.hints")
+    report = head.get("{lesson.puzzle}/stalls")
+    expect hints_in(report, "ann") == looked_back(used)
+    for time in ["hints.0.opened_at", "hints.1.opened_at"] {
+      expect used.text_at(time) == report.text_at("solvers.0.{time}")
+    }
+
     expect open_tip(ann, lesson.puzzle, lesson.p).status() == 200
     expect hints_of(ann, lesson.puzzle).body == used.body
   })
@@ -967,10 +977,10 @@ test "looking back doesn't tell a solver a conclusion that's still covered" {
     Team { head, ann, bob, .. } = Team()
     Lesson { puzzle, p, q, .. } = Lesson(head, bob)
     for id in [q, p, p] { _ = open_tip(ann, puzzle, id) }
-    expect looked_back(hints_of(ann, puzzle)) == (["covered at 1", "covered at 2"], 3)
+    expect looked_back(hints_of(ann, puzzle)) == (["box 3 at 1", "r5c5 at 2"], 3)
     _ = open_tip(ann, puzzle, p)
     used = hints_of(ann, puzzle)
-    expect looked_back(used) == (["covered at 1", "r5c5=5 at 3"], 4)
+    expect looked_back(used) == (["box 3 at 1", "r5c5=5 at 3"], 4)
     expect used.text_at("hints.0.opened_at")
       == head.get("{puzzle}/stalls").text_at("solvers.0.hints.0.opened_at")
 
@@ -985,7 +995,7 @@ test "a covered fact is hidden from its tip's author, and shown to a coach while
     Team { head, bob, .. } = Team()
     Lesson { puzzle, q, .. } = Lesson(head, bob)
     _ = open_tip(bob, puzzle, q)
-    for (role, entry) in [("coach", "r3c9<>2 at 1"), ("solver", "covered at 1")] {
+    for (role, entry) in [("coach", "r3c9<>2 at 1"), ("solver", "box 3 at 1")] {
       _ = set_role(head, bob, role)
       expect looked_back(hints_of(bob, puzzle)) == ([entry], 1)
     }
@@ -1195,7 +1205,7 @@ test "a look back that races an opening shows all of it or none" {
 
     (seen, after) = (looked_back(replies[1]), looked_back(hints_of(ann, puzzle)))
     expect after == (["r3c9<>2 at 3"], 3)
-    expect seen == after or seen == (["covered at 2"], 2)
+    expect seen == after or seen == (["r3c9 at 2"], 2)
   })
 }
 

@@ -211,7 +211,7 @@ pub fn solutions_change_no_opening(
 }
 
 // Any tip in a solver's reply is their own, or shows just the fields that are due at their level.
-// A look back names only the conclusions that they've opened all the way.
+// A look back shows no more of a conclusion than that either.
 pub fn covered_fields_are_in_no_reply(
   edit state: State,
   tx: Tx,
@@ -236,7 +236,9 @@ pub fn covered_fields_are_in_no_reply(
         and sent.conclusion == new.conclusion
         and sent.text == new.text
       :hints(used) => call is :show_hints(id) and every shown in used.hints {
-        if shown.fact is some(fact) { access.level_for(state, id, tx.user_id, fact) == 3 }
+        any fact: Fact {
+          access.tells_just(shown, fact, access.level_for(state, id, tx.user_id, fact))
+        }
       }
       :puzzles(_) | :puzzle(_) | :grid(_) | :deleted | :refused(_) => true
     }
