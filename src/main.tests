@@ -449,6 +449,38 @@ test "a coach sees who has stalled, why and where" {
   })
 }
 
+test "a premise that would supply the rest of a tip's is a missing fact, once for each solver" {
+  with_server(() => {
+    head = log_in("head")
+    (ann, bob, puzzle) = (admit(head, "ann"), admit(head, "bob"), new_puzzle(head))
+    _ = upload(ann, puzzle, "")
+    for premises in ["r5c5=5 r5c2<>5", "r5c5=5"] {
+      expect post_tip(bob, puzzle, premises, "r5c2=2").status() == 201
+      expect head.get("{puzzle}/stalls").json_at("missing_facts")
+        == `[{"fact":"r5c5=5","solvers":1}]`
+    }
+  })
+}
+
+test "a fact isn't missing if it's no premise, leaves another lacking or gives the conclusion" {
+  with_server(() => {
+    head = log_in("head")
+    (ann, bob, puzzle) = (admit(head, "ann"), admit(head, "bob"), new_puzzle(head))
+    for (premises, conclusion) in [
+      ("r5c2<>5 r5c7<>5", "r5c2=2"),
+      ("r5c5=5 r1c3<>1", "r5c2=2"),
+      ("r5c5=5 r5c2<>5", "r5c7<>5"),
+    ] {
+      expect post_tip(bob, puzzle, premises, conclusion).status() == 201
+    }
+
+    _ = upload(ann, puzzle, "")
+    report = head.get("{puzzle}/stalls")
+    expect report.text_at("solvers.0.stalled") == "no_tips"
+      and report.json_at("missing_facts") == "[]"
+  })
+}
+
 test "a solver stalls after ten minutes without progress, however often they upload" {
   with_server(() => {
     head = log_in("head")
