@@ -116,8 +116,9 @@ pub fn expected_row(grid: Grid, tips: [Tip], is_idle: Bool) -> Row {
   if open_cells.is_empty() { return Row { ..row, status: "solved" } }
 
   for tip in tips {
-    [fact] = Set.of(tip.premises.filter(premise => not holds(grid, premise))).keys() else continue
-    if usable_positions(follow(grid, fact), [tip]) == [0] { row.missing_facts.push_unique(fact) }
+    for fact in tip.premises.filter(premise => not holds(grid, premise)) {
+      if usable_positions(follow(grid, fact), [tip]) == [0] { row.missing_facts.push_unique(fact) }
+    }
   }
 
   row.usable_tips = usable_positions(grid, tips).size

@@ -2,7 +2,7 @@
 import ./attempt { Attempt }
 import ./cells { Cell, CellName }
 import ./facts { Fact }
-import ./feed { Gap }
+import ./feed { Gap, is_unlocked }
 import ./grid { Status }
 import ./known { Known }
 import ./puzzle { Puzzle }
@@ -30,6 +30,16 @@ pub data Standing {
 }
 
 pub fn Standing.new(puzzle: Puzzle, tips: [Tip], attempt: Attempt, is_idle: Bool) -> Standing {
+  // A missing fact is a premise that the grid lacks, and whose writing in would unlock its tip.
+  claim every fact: Fact {
+    result.missing_facts.has(fact)
+      == (attempt.grid.status(puzzle) is not :mistake
+        and not attempt.grid.holds(fact)
+        and any tip in tips {
+          tip.premises.has(fact) and is_unlocked(tip, attempt.grid, fact)
+        })
+  }
+
   grid = attempt.grid
   (status, known) = (grid.status(puzzle), Known(grid))
   var usable_tips: Size = 0, missing_facts = Set<Fact>()
