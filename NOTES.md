@@ -57,8 +57,8 @@ None.
   longest without getting further.
 - The report's `not_started` has everyone, however many there are. Reading a grid or a feed isn't
   starting. Uploading a grid with a mistake is, and so is opening a tip.
-- A fact isn't counted as missing for a solver with a mistake, or if writing it in would also give
-  them the tip's conclusion.
+- A fact isn't counted as missing if writing it in would also give the solver the tip's conclusion, or
+  if it would supply a tip's premises without being one of them.
 - A repeat of an opening, by its `idempotency-key`, gets the first reply even if the tip has since
   left the feed or the grid has a mistake. That shows nothing new, so rules 1 and 3 don't count it.
   A key lasts a day, and a refused opening doesn't use it up.

@@ -230,8 +230,13 @@ fn Gap.is_closed_by(self, step: Fact) -> Bool {
     and not step.implies(@conclusion)
 }
 
-// Returns the one premise that's missing, if getting it would make the tip usable.
-pub fn Gap.only_missing_fact(self) -> Fact? {
-  fact = try @missing.first()
-  if @missing.all(other => other == fact) and @is_closed_by(fact) { fact } else { none }
+// Returns the missing premise whose writing in would make the tip usable. There can't be two.
+pub fn Gap.closing_premise(self) -> Fact? {
+  claim every fact: Fact {
+    (result == fact) == (@missing.has(fact) and @is_closed_by(fact))
+  }
+
+  // Only a placed digit supplies other facts, and no other fact supplies it.
+  step = try (@missing.first_where(premise => premise.kind is :placed) else @missing.first())
+  if @is_closed_by(step) { step } else { none }
 }

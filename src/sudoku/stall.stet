@@ -3,7 +3,7 @@ import ./attempt { Attempt }
 import ./cells { Cell, CellName }
 import ./facts { Fact }
 import ./feed { Gap, is_unlocked }
-import ./grid { Status }
+import ./grid { Grid, Status }
 import ./known { Known }
 import ./puzzle { Puzzle }
 import ./tip { Tip }
@@ -18,7 +18,7 @@ table reason_for(status: Status, has_tips: Bool, is_idle: Bool) -> Reason? {
   :in_progress | true  | false => none
 }
 
-// How one solver is doing. Each of `missing_facts` is all that their grid lacks for some tip.
+// How one solver is doing. Each of `missing_facts` is all that they need to write in for some tip.
 pub data Standing {
   attempt: Attempt,
   status: Status,
@@ -29,25 +29,30 @@ pub data Standing {
   missing_facts: Set<Fact>,
 }
 
+// Whether `step` is a premise that the grid lacks, and writing it in would make the tip usable.
+spec fn is_one_step_away(tip: Tip, grid: Grid, step: Fact) -> Bool {
+  tip.premises.has(step) and not grid.holds(step) and is_unlocked(tip, grid, step)
+}
+
 pub fn Standing.new(puzzle: Puzzle, tips: [Tip], attempt: Attempt, is_idle: Bool) -> Standing {
-  // A missing fact is a premise that the grid lacks, and whose writing in would unlock its tip.
   claim every fact: Fact {
     result.missing_facts.has(fact)
       == (attempt.grid.status(puzzle) is not :mistake
-        and not attempt.grid.holds(fact)
-        and any tip in tips {
-          tip.premises.has(fact) and is_unlocked(tip, attempt.grid, fact)
-        })
+        and any tip in tips { is_one_step_away(tip, attempt.grid, fact) })
   }
 
   grid = attempt.grid
   (status, known) = (grid.status(puzzle), Known(grid))
   var usable_tips: Size = 0, missing_facts = Set<Fact>()
   if status is not :mistake {
-    for tip in tips {
+    for at, tip in tips {
+      invariant every fact: Fact {
+        missing_facts.has(fact) == any done in tips[..at] { is_one_step_away(done, grid, fact) }
+      }
+
       gap = Gap(tip, known)
       if gap.is_ready() { usable_tips += 1 }
-      if gap.only_missing_fact() is some(fact) { missing_facts.add(fact) }
+      if gap.closing_premise() is some(fact) { missing_facts.add(fact) }
     }
   }
 

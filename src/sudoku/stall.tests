@@ -34,7 +34,7 @@ test "a cell with the right mark isn't wrong because a peer is filled with that 
   expect standing_of(make_grid("r1c3:14 r1c4=4")).wrong_cells.map(name => "{name}") == ["r1c4"]
 }
 
-test "a missing fact is all that a grid lacks for some tip" {
+test "a missing fact is all that has to be written in for some tip" {
   expect standing_of(make_grid("r1c3=4")).missing_facts.keys() == [parse_fact("r1c4=6")]
   expect standing_of(make_grid("r1c6=8")).missing_facts.is_empty()
 }
