@@ -3,66 +3,18 @@
 // most hints that the puzzle allows. It prints how long the heaviest requests take.
 import exec
 import json
-import settings
 import tasks
 import web
-
-const givens = "53..7....6..195....98....6.8...6...34..8.3..17...2...6.6....28....419..5....8..79"
-const solution = "534678912672195348198342567859761423426853791713924856961537284287419635345286179"
-const password = "a long password"
-const solver_count = 30
+import ./served { givens, post_puzzle, send, sign_up_team, solver_count, start, true_facts }
 
 // The true facts that the givens don't hold, which is one for each candidate of each empty cell.
 const open_fact_count = 153
-
-// Starts the server, and waits until it says that it's ready.
-fn start() -> exec.Child {
-  program = settings.program("PROGRAM") else panic("PROGRAM isn't set")
-  options = exec.Start {
-    output: :pipe,
-    settings: [
-      exec.EnvVar { name: "COACH_NAME", value: "head" },
-      exec.EnvVar { name: "COACH_PASSWORD", value: password },
-    ],
-    overrides: exec.any_environment(),
-  }
-
-  :started(server) = exec.start(program, options) else panic("the server didn't start")
-  if Exec.stream(server, :output)?.next() is none { panic("the server didn't start") }
-  server
-}
-
-fn send(client: web.Client, method: Str, path: Url, body: Str = "") -> json.Doc {
-  request = web.Request { method, body: :bytes("application/json", body.bytes) }
-  json.parse(client.request(path, request).body)
-}
-
-fn enter(path: Url, name: Str) -> web.Client {
-  url = settings.url("URL") else panic("URL isn't set")
-  var client = web.Client { site: web.site(url) }
-  login = json.object().put("name", name).put("password", password).finish()
-  client.auth = web.bearer_from_secret(send(client, "POST", path, login).at("token").text(), url)
-  client
-}
 
 fn timed_get(client: web.Client, what: Str, path: Url) -> json.Doc {
   began = Clock.monotonic()
   reply = json.parse(client.get(path).body)
   Console.print("{what}: {Clock.monotonic() - began}")
   reply
-}
-
-fn true_facts() -> List<Text> {
-  List.filled_by(729, at => {
-    (cell, digit) = (at / 9, at % 9 + 1)
-    sign = if solution[cell] - '0' == digit { "=" } else { "<>" }
-    "r{cell / 9 + 1}c{cell % 9 + 1}{sign}{digit}"
-  })
-}
-
-fn post_puzzle(head: web.Client, guided: Bool) -> Text {
-  puzzle = json.object().put("title", "Largest").put("givens", givens).put("solution", solution)
-  send(head, "POST", "/puzzles", puzzle.put("guided", guided).finish()).at("id").text()
 }
 
 // Posts a puzzle and all the tips that it can have, and returns its id.
@@ -141,14 +93,7 @@ fn look_back_at_all(head: web.Client, solver: web.Client) {
 
 fn main() {
   var server = start()
-  head = enter("/login", "head")
-
-  solvers = List.filled_by(solver_count, at => enter("/join", "solver{at}"))
-  for solver in solvers {
-    member_id = json.parse(solver.get("/me").body).at("id").text()
-    _ = send(head, "PUT", "/members/{member_id}/role", `{"role":"solver"}`)
-  }
-
+  (head, solvers) = sign_up_team()
   id = post_largest(head, solvers, guided: false)
   one_more = web.Request { method: "POST", body: :json(`{"premises":[],"conclusion":"r1c3=4"}`) }
   :response(refusal) = head.send("/puzzles/{id}/tips", one_more) else panic("there was no reply")
