@@ -12,14 +12,14 @@ const password = "a long password"
 pub const solver_count = 30
 
 // Starts the server, and waits until it says that it's ready.
-pub fn start() -> exec.Child {
+pub fn start(more_settings: [exec.EnvVar] = []) -> exec.Child {
   program = settings.program("PROGRAM") else panic("PROGRAM isn't set")
   options = exec.Start {
     output: :pipe,
     settings: [
       exec.EnvVar { name: "COACH_NAME", value: "head" },
       exec.EnvVar { name: "COACH_PASSWORD", value: password },
-    ],
+    ] + more_settings,
     overrides: exec.any_environment(),
   }
 
@@ -62,6 +62,6 @@ pub fn true_facts() -> List<Text> {
 }
 
 pub fn post_puzzle(head: web.Client, guided: Bool) -> Text {
-  puzzle = json.object().put("title", "Largest").put("givens", givens).put("solution", solution)
+  puzzle = json.object().put("title", "Sample").put("givens", givens).put("solution", solution)
   send(head, "POST", "/puzzles", puzzle.put("guided", guided).finish()).at("id").text()
 }
