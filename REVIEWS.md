@@ -64,12 +64,13 @@ planted slip passed every proof. The code was right, and both slips now fail `st
   opening took 0.1 s, and the report 0.7 s. Openings wait for each other, so 180 took up to 13 s.
 
 ### For the owner to decide
-Each of these was seen, and SPEC.md doesn't rule it out.
+Each of these was seen, and SPEC.md doesn't rule it out. The owner has since decided to change 1 and
+3, and to keep 2.
 
 1. **Looking back doesn't say where a nudge was needed.** Ann opened `r5c5=5` twice, so her feed had
    shown her the cell, and then solved the puzzle. Her entry was just `level` 2 and `opened_at`, and
-   opening the tip again got 404. The ticket asks for the `fact` in every entry. This is NOTES.md's
-   open question, which gives the choices.
+   opening the tip again got 404. The ticket asks for the `fact` in every entry. This was an open
+   question in NOTES.md.
 2. **A solver can get a covered answer while the report shows one nudge.** Ann opened a tip once to
    learn its box, and posted trial tips for that box. The one that came up at level 1 in her feed
    gave her `r5c5=5`, after 29 requests in all. She removed her tips, and the coach saw only level 1.
@@ -107,7 +108,8 @@ called proved. These were tried on the built server, except the clock, which was
   just one. README.md's example runs as it's written.
 
 ### For the owner to decide
-Each of these was seen, and SPEC.md doesn't rule it out.
+Each of these was seen, and SPEC.md doesn't rule it out. The owner has since decided to change 1 and
+2, and to explain 3 in README.md, with no new quota and no route to change a password.
 
 1. **A stolen head coach's account can't be shut out.** After a restart with a new `COACH_NAME`, as
    README.md advises for a lost account, the new head coach got 403 for dismissing the old one. The old
