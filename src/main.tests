@@ -8,10 +8,13 @@ import server/scenarios {
   Reply, TestClient, anonymous, day, kill, move_clock, power_loss, start, wait,
 }
 import server/two_worlds
-import ./clients {
-  admit, feed_of, id_of, upload, upload_grid, new_puzzle, post_tip, log_in, set_role, post_puzzle,
-  post_guided_puzzle, puzzle_body, server_settings, sign_up, open_tip, levels_of, hints_of,
-  delete_account,
+import ./scenes/clients {
+  admit, id_of, upload, upload_grid, new_puzzle, post_tip, log_in, set_role, post_puzzle,
+  post_guided_puzzle, puzzle_body, server_settings, sign_up, open_tip, hints_of, delete_account,
+}
+import ./scenes/replies {
+  expect_feed, feed_of, field_names, hinted_facts_in, hints_in, items_in, levels_of, names_in,
+  roles_seen_by, solver_in,
 }
 import ./sudoku/facts { Fact }
 import ./sudoku/grid { Grid }
@@ -108,14 +111,6 @@ test "a coach lists the members a page at a time" {
     second = head.get("/members?limit=1&from={first.text_at("next")}")
     expect [first, second].map(page => page.text_at("members.0.name")).sorted() == ["ann", "head"]
     expect second.json_at("next") == "null"
-  })
-}
-
-// Each member, as in "ann: solver", in the order that they joined.
-fn roles_seen_by(coach: TestClient) -> List<Text> {
-  page = coach.get("/members")
-  List.filled_by(page.int_at("members.size"), at => {
-    "{page.text_at("members.{at}.name")}: {page.text_at("members.{at}.role")}"
   })
 }
 
@@ -313,15 +308,6 @@ test "a malformed grid is refused" {
 
 // Feeds
 
-// `expected` has each tip's position in `ids`, and its `unlocks`.
-fn expect_feed(feed: Reply, ids: [Text], expected: [(Int, Int)]) {
-  expect feed.int_at("tips.size") == expected.size and feed.int_at("total") == expected.size
-  for place, (at, unlocks) in expected {
-    expect feed.text_at("tips.{place}.id") == ids[at]
-    expect feed.int_at("tips.{place}.unlocks") == unlocks
-  }
-}
-
 test "each reader's feed follows their own grid, and has only this puzzle's tips" {
   with_server(() => {
     head = log_in("head")
@@ -438,8 +424,8 @@ test "a coach sees who has stalled, why and where" {
     }
 
     report = head.get("{puzzle}/stalls")
-    expect [0, 1, 2].map(at => report.text_at("solvers.{at}.name")) == ["bo", "cy", "ann"]
-    expect [0, 1, 2].map(at => report.json_at("solvers.{at}.stalled"))
+    expect names_in(report, "solvers") == ["bo", "cy", "ann"]
+    expect items_in(report, "solvers").map(solver => solver.json_at("stalled"))
       == [`"mistake"`, `"no_tips"`, "null"]
     expect report.json_at("wrong_cells") == `[{"cell":"r9c1","solvers":1}]`
     expect report.json_at("open_cells.0") == `{"cell":"r1c4","solvers":2}`
@@ -539,10 +525,6 @@ test "those who have left the team aren't in the report" {
   })
 }
 
-fn names_in(reply: Reply, list: Str) -> List<Text> {
-  List.filled_by(reply.int_at("{list}.size"), at => reply.text_at("{list}.{at}.name"))
-}
-
 test "a coach sees which solvers haven't uploaded a grid" {
   with_server(() => {
     head = log_in("head")
@@ -613,10 +595,6 @@ fn Lesson.new(head: TestClient, bob: TestClient, guided: Bool = true) -> Lesson 
   r = post_tip(bob, puzzle, "r5c5=5", "r5c2=2").text_at("id")
   p2 = post_tip(bob, puzzle, "r5c4=8", "r5c5=5").text_at("id")
   Lesson { puzzle, p, q, r, p2 }
-}
-
-fn field_names(object: Str) -> Text {
-  json.decode<Map<Text, json.RawJson>>(object).keys().join(" ")
 }
 
 test "a guided feed starts with every tip covered, even for its author and a coach" {
@@ -753,26 +731,6 @@ test "an opening that's repeated with its idempotency key gets the first reply, 
   })
 }
 
-// One solver's hints in the report, each as in "r5c5=5 at 2", and their `hints_used`.
-fn hints_in(report: Reply, name: Str) -> (List<Text>, Int) {
-  place = names_in(report, "solvers").find(name) else panic("they aren't in the report")
-  hints = List.filled_by(report.int_at("solvers.{place}.hints.size"), at => {
-    hint = "solvers.{place}.hints.{at}"
-    "{report.text_at("{hint}.fact")} at {report.int_at("{hint}.level")}"
-  })
-
-  (hints, report.int_at("solvers.{place}.hints_used"))
-}
-
-// Each is as in "r5c5=5 (2, 1)", with its `solvers` and `revealed`.
-fn hinted_facts_in(report: Reply) -> List<Text> {
-  List.filled_by(report.int_at("hinted_facts.size"), at => {
-    entry = "hinted_facts.{at}"
-    (solvers, revealed) = (report.int_at("{entry}.solvers"), report.int_at("{entry}.revealed"))
-    "{report.text_at("{entry}.fact")} ({solvers}, {revealed})"
-  })
-}
-
 test "a first opening counts as uploading the givens, and a later one moves no time" {
   with_server(() => {
     Team { head, ann, bob, .. } = Team()
@@ -802,7 +760,8 @@ test "a level outlasts its tip, and goes for later tips of that puzzle alone" {
     Lesson { puzzle, q, .. } = Lesson(head, bob)
     for _ in 0..2 { _ = open_tip(ann, puzzle, q) }
     expect bob.delete("{puzzle}/tips/{q}").status() == 204
-    expect hints_in(head.get("{puzzle}/stalls"), "ann") == (["r3c9<>2 at 2"], 2)
+    expect hints_in(solver_in(head.get("{puzzle}/stalls"), "ann"))
+      == ([`{"fact":"r3c9<>2","level":2}`], 2)
     _ = post_tip(bob, puzzle, "r1c1=5", "r3c9<>2")
     expect levels_of(ann, puzzle) == [0, 0, 2]
     expect levels_of(ann, Lesson(head, bob).puzzle) == [0, 0, 0]
@@ -822,8 +781,17 @@ test "the report shows where the team's present members needed help, even once t
 
     stalls = "{puzzle}/stalls"
     report = head.get(stalls)
-    expect hints_in(report, "ann") == (["r3c9<>2 at 1", "r5c5=5 at 3"], 4)
-    expect hints_in(report, "cyd") == (["r5c5=5 at 1", "r3c9<>2 at 2", "r5c2=2 at 3"], 6)
+    expect hints_in(solver_in(report, "ann"))
+      == ([`{"fact":"r3c9<>2","level":1}`, `{"fact":"r5c5=5","level":3}`], 4)
+    expect hints_in(solver_in(report, "cyd"))
+      == (
+        [
+          `{"fact":"r5c5=5","level":1}`,
+          `{"fact":"r3c9<>2","level":2}`,
+          `{"fact":"r5c2=2","level":3}`,
+        ],
+        6,
+      )
     expect hinted_facts_in(report) == ["r5c5=5 (2, 1)", "r3c9<>2 (2, 0)", "r5c2=2 (1, 1)"]
 
     _ = set_role(head, ann, "outsider")
@@ -842,7 +810,7 @@ test "with nothing opened, the report has no hints" {
     puzzle = Lesson(head, head, guided).puzzle
     _ = upload(head, puzzle, "")
     report = head.get("{puzzle}/stalls")
-    expect hints_in(report, "head") == ([], 0) and report.json_at("hinted_facts") == "[]"
+    expect hints_in(solver_in(report, "head")) == ([], 0) and report.json_at("hinted_facts") == "[]"
   })
 }
 
@@ -850,23 +818,14 @@ test "with nothing opened, the report has no hints" {
 
 const no_hints = `{"hints":[],"hints_used":0}`
 
-// The entries of a look back, each as in "box 5 at 1", "r5c5 at 2" or "r5c5=5 at 3", and its
-// `hints_used`.
-fn looked_back(reply: Reply) -> (List<Text>, Int) {
-  hints = List.filled_by(reply.int_at("hints.size"), at => {
-    level = reply.int_at("hints.{at}.level")
-    fields = field_names(reply.json_at("hints.{at}"))
-    if fields == "level box opened_at" { return "box {reply.int_at("hints.{at}.box")} at {level}" }
-    if fields == "level box cell opened_at" {
-      return "{reply.text_at("hints.{at}.cell")} at {level}"
-    }
-
-    expect fields == "level box cell fact opened_at"
-    "{reply.text_at("hints.{at}.fact")} at {level}"
-  })
-
-  (hints, reply.int_at("hints_used"))
-}
+// What a solver's look back shows of a Lesson's tips at each level, as `hints_in` gives it.
+const p_at_2 = `{"level":2,"box":5,"cell":"r5c5"}`
+const p_at_3 = `{"level":3,"box":5,"cell":"r5c5","fact":"r5c5=5"}`
+const q_at_1 = `{"level":1,"box":3}`
+const q_at_2 = `{"level":2,"box":3,"cell":"r3c9"}`
+const q_at_3 = `{"level":3,"box":3,"cell":"r3c9","fact":"r3c9<>2"}`
+const r_at_3 = `{"level":3,"box":4,"cell":"r5c2","fact":"r5c2=2"}`
+const q_at_1_for_coach = `{"level":1,"box":3,"cell":"r3c9","fact":"r3c9<>2"}`
 
 // Ann opens Q and then P's conclusion all the way, a minute at a time. Returns her look back.
 fn use_hints(ann: TestClient, lesson: Lesson) -> Reply {
@@ -895,9 +854,10 @@ test "looking back lists each opened conclusion once, as the report does" {
     Team { head, ann, bob, .. } = Team()
     lesson = Lesson(head, bob)
     used = use_hints(ann, lesson)
-    expect looked_back(used) == (["r3c9<>2 at 3", "r5c5=5 at 3"], 6)
+    expect hints_in(used) == ([q_at_3, p_at_3], 6)
     report = head.get("{lesson.puzzle}/stalls")
-    expect hints_in(report, "ann") == looked_back(used)
+    expect hints_in(solver_in(report, "ann"))
+      == ([`{"fact":"r3c9<>2","level":3}`, `{"fact":"r5c5=5","level":3}`], 6)
     for time in ["hints.0.opened_at", "hints.1.opened_at"] {
       expect used.text_at(time) == report.text_at("solvers.0.{time}")
     }
@@ -914,7 +874,7 @@ test "everyone looks back at just their own hints, for just that puzzle" {
     (puzzle, used) = (lesson.puzzle, use_hints(ann, lesson))
     _ = upload(cyd, puzzle, "r5c5=5")
     for _ in 0..3 { _ = open_tip(cyd, puzzle, lesson.r) }
-    expect looked_back(hints_of(cyd, puzzle)) == (["r5c2=2 at 3"], 3)
+    expect hints_in(hints_of(cyd, puzzle)) == ([r_at_3], 3)
     expect hints_of(ann, puzzle).body == used.body
     for other in [bob, head] { expect hints_of(other, puzzle).body == no_hints }
     for guided in [true, false] {
@@ -963,27 +923,16 @@ test "looking back is refused as the feed is, for a role or an unknown puzzle" {
   })
 }
 
-// The entries of a look back as JSON, each without its `opened_at`.
-fn untimed_hints(reply: Reply) -> List<Text> {
-  List.filled_by(reply.int_at("hints.size"), at => {
-    reply.json_at("hints.{at}")
-      .replace(",\"opened_at\":{reply.json_at("hints.{at}.opened_at")}", "")
-  })
-}
-
 test "looking back shows a solver each hint's box, its cell from level 2, and its fact at 3" {
   with_server(() => {
     Team { head, ann, bob, .. } = Team()
     Lesson { puzzle, p, q, .. } = Lesson(head, bob)
     for id in [q, p, p] { _ = open_tip(ann, puzzle, id) }
-    first = hints_of(ann, puzzle)
-    expect untimed_hints(first) == [`{"level":1,"box":3}`, `{"level":2,"box":5,"cell":"r5c5"}`]
-    expect first.int_at("hints_used") == 3
+    expect hints_in(hints_of(ann, puzzle)) == ([q_at_1, p_at_2], 3)
 
     _ = open_tip(ann, puzzle, p)
     second = hints_of(ann, puzzle)
-    expect untimed_hints(second)
-      == [`{"level":1,"box":3}`, `{"level":3,"box":5,"cell":"r5c5","fact":"r5c5=5"}`]
+    expect hints_in(second) == ([q_at_1, p_at_3], 4)
 
     solved = ann.put("{puzzle}/grid", json.object().put("digits", solution).finish())
     expect solved.text_at("status") == "solved"
@@ -997,8 +946,7 @@ test "a coach looks back at a hint's box, cell and fact, and the report has just
     Team { head, bob, .. } = Team()
     Lesson { puzzle, q, .. } = Lesson(head, bob)
     _ = open_tip(head, puzzle, q)
-    expect untimed_hints(hints_of(head, puzzle))
-      == [`{"level":1,"box":3,"cell":"r3c9","fact":"r3c9<>2"}`]
+    expect hints_in(hints_of(head, puzzle)) == ([q_at_1_for_coach], 1)
     reported = head.get("{puzzle}/stalls").json_at("solvers.0.hints.0")
     expect field_names(reported) == "fact level opened_at"
   })
@@ -1009,10 +957,10 @@ test "looking back doesn't tell a solver a conclusion that's still covered" {
     Team { head, ann, bob, .. } = Team()
     Lesson { puzzle, p, q, .. } = Lesson(head, bob)
     for id in [q, p, p] { _ = open_tip(ann, puzzle, id) }
-    expect looked_back(hints_of(ann, puzzle)) == (["box 3 at 1", "r5c5 at 2"], 3)
+    expect hints_in(hints_of(ann, puzzle)) == ([q_at_1, p_at_2], 3)
     _ = open_tip(ann, puzzle, p)
     used = hints_of(ann, puzzle)
-    expect looked_back(used) == (["box 3 at 1", "r5c5=5 at 3"], 4)
+    expect hints_in(used) == ([q_at_1, p_at_3], 4)
     expect used.text_at("hints.0.opened_at")
       == head.get("{puzzle}/stalls").text_at("solvers.0.hints.0.opened_at")
 
@@ -1027,9 +975,9 @@ test "a covered fact is hidden from its tip's author, and shown to a coach while
     Team { head, bob, .. } = Team()
     Lesson { puzzle, q, .. } = Lesson(head, bob)
     _ = open_tip(bob, puzzle, q)
-    for (role, entry) in [("coach", "r3c9<>2 at 1"), ("solver", "box 3 at 1")] {
+    for (role, entry) in [("coach", q_at_1_for_coach), ("solver", q_at_1)] {
       _ = set_role(head, bob, role)
-      expect looked_back(hints_of(bob, puzzle)) == ([entry], 1)
+      expect hints_in(hints_of(bob, puzzle)) == ([entry], 1)
     }
   })
 }
@@ -1235,9 +1183,9 @@ test "a look back that races an opening shows all of it or none" {
       if i == 0 { open_tip(ann, puzzle, q) } else { hints_of(ann, puzzle) }
     }))
 
-    (seen, after) = (looked_back(replies[1]), looked_back(hints_of(ann, puzzle)))
-    expect after == (["r3c9<>2 at 3"], 3)
-    expect seen == after or seen == (["r3c9 at 2"], 2)
+    (seen, after) = (hints_in(replies[1]), hints_in(hints_of(ann, puzzle)))
+    expect after == ([q_at_3], 3)
+    expect seen == after or seen == ([q_at_2], 2)
   })
 }
 
@@ -1436,10 +1384,7 @@ fn Solver.progressed_at(self) -> Moment {
 fn cell_name(cell: Int) -> Text { "r{cell / 9 + 1}c{cell % 9 + 1}" }
 
 fn expect_counts(report: Reply, list: Str, field: Str, expected: Set<(Text, Int)>) {
-  counts = List.filled_by(report.int_at("{list}.size"), at => {
-    (report.text_at("{list}.{at}.{field}"), report.int_at("{list}.{at}.solvers"))
-  })
-
+  counts = items_in(report, list).map(item => (item.text_at(field), item.int_at("solvers")))
   expect Set.of(counts) == expected and counts.size == expected.size
   expect counts.map(((_, count)) => -count).is_sorted()
 }
@@ -1453,15 +1398,15 @@ fn expect_report(report: Reply, solvers: [Solver], posted: [Tip]) {
   })
 
   listed.sort_by(((solver, _, row)) => (row.stalled is none, solver.progressed_at()))
-  expect report.int_at("solvers.size") == listed.size
-  for at, (solver, grid, row) in listed {
-    expect report.text_at("solvers.{at}.name") == solver.name
-    expect report.text_at("solvers.{at}.status") == row.status
-    expect report.json_at("solvers.{at}.stalled") == json.encode(row.stalled)
-    expect report.int_at("solvers.{at}.usable_tips") == row.usable_tips
-    expect report.json_at("solvers.{at}.wrong_cells") == json.encode(row.wrong_cells.map(cell_name))
-    expect report.text_at("solvers.{at}.digits") == "{grid.digits()}"
-    expect report.json_at("solvers.{at}.candidates") == json.encode(grid.candidates())
+  expect names_in(report, "solvers") == listed.map(((solver, _, _)) => solver.name)
+  for at, entry in items_in(report, "solvers") {
+    (_, grid, row) = listed[at]
+    expect entry.text_at("status") == row.status
+    expect entry.json_at("stalled") == json.encode(row.stalled)
+    expect entry.int_at("usable_tips") == row.usable_tips
+    expect entry.json_at("wrong_cells") == json.encode(row.wrong_cells.map(cell_name))
+    expect entry.text_at("digits") == "{grid.digits()}"
+    expect entry.json_at("candidates") == json.encode(grid.candidates())
   }
 
   waiting = solvers.filter(solver => solver.is_on_team and solver.uploads.is_empty())
@@ -1543,8 +1488,11 @@ fn expect_hints(report: Reply, solvers: [Solver]) {
   for solver in solvers {
     if solver.uploads.is_empty() { continue }
     levels = model.expected_hints(solver.openings)
-    (hints, used) = hints_in(report, solver.name)
-    expect hints == levels.map(((fact, level)) => "{fact} at {level}")
+    (hints, used) = hints_in(solver_in(report, solver.name))
+    expect hints == levels.map(((fact, level)) => {
+      json.object().put("fact", "{fact}").put("level", level).finish()
+    })
+
     expect used == levels.sum(((_, level)) => level)
   }
 
@@ -1555,14 +1503,15 @@ fn expect_hints(report: Reply, solvers: [Solver]) {
 
 fn expect_look_back(reply: Reply, solver: Solver) {
   levels = model.expected_hints(solver.openings)
-  expect untimed_hints(reply) == levels.map(((fact, level)) => {
+  (hints, used) = hints_in(reply)
+  expect hints == levels.map(((fact, level)) => {
     var entry = json.object().put("level", level).put("box", box_number(fact.cell))
     if level >= 2 { entry = entry.put("cell", cell_name(fact.cell)) }
     if level == 3 { entry = entry.put("fact", "{fact}") }
     entry.finish()
   })
 
-  expect reply.int_at("hints_used") == levels.sum(((_, level)) => level)
+  expect used == levels.sum(((_, level)) => level)
 }
 
 test "a guided puzzle's feeds, openings, hints and report agree with a plain version" (seed: u64) {

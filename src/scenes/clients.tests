@@ -1,8 +1,8 @@
-// Helpers for the tests that run the real server on a simulated network, disk and clock.
+// The requests that the scenes send.
 import json
 import server/scenarios { Reply, TestClient, anonymous, as_user }
-import ./sudoku/grid { Grid }
-import ./sudoku/samples { givens, make_grid, solution }
+import ../sudoku/grid { Grid }
+import ../sudoku/samples { givens, make_grid, solution }
 
 pub const server_settings: List<Text> = ["COACH_NAME=head", "COACH_PASSWORD=head password"]
 
@@ -77,20 +77,8 @@ pub fn upload_grid(solver: TestClient, puzzle: Str, grid: Grid) -> Reply {
   solver.put("{puzzle}/grid", body.finish())
 }
 
-// The conclusions of the tips in the reader's feed, in order.
-pub fn feed_of(reader: TestClient, puzzle: Str, query: Str = "") -> List<Text> {
-  feed = reader.get("{puzzle}/feed{query}")
-  List.filled_by(feed.int_at("tips.size"), at => feed.text_at("tips.{at}.conclusion"))
-}
-
 pub fn open_tip(reader: TestClient, puzzle: Str, tip_id: Str) -> Reply {
   reader.post("{puzzle}/feed/{tip_id}/open", "")
 }
 
 pub fn hints_of(reader: TestClient, puzzle: Str) -> Reply { reader.get("{puzzle}/hints") }
-
-// The levels of the tips in the reader's feed, in order.
-pub fn levels_of(reader: TestClient, puzzle: Str) -> List<Int> {
-  feed = reader.get("{puzzle}/feed")
-  List.filled_by(feed.int_at("tips.size"), at => feed.int_at("tips.{at}.level"))
-}
