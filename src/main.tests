@@ -11,6 +11,7 @@ import server/two_worlds
 import ./scenes/clients {
   admit, id_of, upload, upload_grid, new_puzzle, post_tip, log_in, set_role, post_puzzle,
   post_guided_puzzle, puzzle_body, server_settings, sign_up, open_tip, hints_of, delete_account,
+  path_of, start_with_coach, upload_solution,
 }
 import ./scenes/replies {
   expect_feed, feed_of, field_names, hinted_facts_in, hints_in, items_in, levels_of, names_in,
@@ -114,11 +115,6 @@ test "a coach lists the members a page at a time" {
   })
 }
 
-// Restarts the server with this `COACH_NAME`, and the password that `log_in` uses for it.
-fn start_with_coach(name: Str) {
-  start(["COACH_NAME={name}", "COACH_PASSWORD={name} password"])
-}
-
 test "a start that makes a new head coach shuts out every earlier one" {
   with_server(() => {
     head = log_in("head")
@@ -185,14 +181,14 @@ test "a puzzle is saved once for each idempotency key, even across a crash" {
 test "a flawed puzzle is refused" {
   with_server(() => {
     head = log_in("head")
-    expect head.post("/puzzles", puzzle_body("A", "53", solution)).text_at("field") == "givens"
+    expect head.post("/puzzles", puzzle_body("A", "53").finish()).text_at("field") == "givens"
     for (bad_givens, bad_solution, code) in [
       (givens, givens, "bad_solution"),
       (givens, "1".repeat(81), "bad_solution"),
       ("1" + givens[1..], solution, "bad_givens"),
       (".".repeat(72) + givens[72..], solution, "many_solutions"),
     ] {
-      reply = head.post("/puzzles", puzzle_body("A", bad_givens, bad_solution))
+      reply = head.post("/puzzles", puzzle_body("A", bad_givens, bad_solution).finish())
       expect reply.status() == 422 and reply.text_at("error") == code
     }
   })
@@ -290,8 +286,7 @@ test "an upload's reply says whether it has a mistake or is solved" {
     puzzle = new_puzzle(head)
     expect upload(head, puzzle, "r1c3=2").text_at("status") == "mistake"
     expect upload(head, puzzle, "r1c3:12").text_at("status") == "mistake"
-    solved = head.put("{puzzle}/grid", json.object().put("digits", solution).finish())
-    expect solved.text_at("status") == "solved"
+    upload_solution(head, puzzle)
   })
 }
 
@@ -568,7 +563,7 @@ test "a puzzle is guided only if it's posted so, and says which wherever it's sh
     for at, guided in ["true", "false", "false"] {
       expect posted[at].json_at("guided") == guided
       for reader in [ann, head] {
-        expect reader.get("/puzzles/{posted[at].text_at("id")}").json_at("guided") == guided
+        expect reader.get(path_of(posted[at])).json_at("guided") == guided
         expect reader.get("/puzzles").json_at("puzzles.{2 - at}.guided") == guided
       }
     }
@@ -588,8 +583,7 @@ fn Team.new() -> Team {
 data Lesson { puzzle: Text, p: Text, q: Text, r: Text, p2: Text }
 
 fn Lesson.new(head: TestClient, bob: TestClient, guided: Bool = true) -> Lesson {
-  posted = if guided { post_guided_puzzle(head) } else { post_puzzle(head) }
-  puzzle = "/puzzles/{posted.text_at("id")}"
+  puzzle = new_puzzle(head, guided)
   p = post_tip(bob, puzzle, "r5c5<>7 r5c5<>9", "r5c5=5", "Look at the middle.").text_at("id")
   q = post_tip(bob, puzzle, "", "r3c9<>2").text_at("id")
   r = post_tip(bob, puzzle, "r5c5=5", "r5c2=2").text_at("id")
@@ -776,8 +770,7 @@ test "the report shows where the team's present members needed help, even once t
     for id in [p2, q, q] { _ = open_tip(cyd, puzzle, id) }
     _ = upload(cyd, puzzle, "r5c5=5")
     for _ in 0..3 { _ = open_tip(cyd, puzzle, r) }
-    solved = ann.put("{puzzle}/grid", json.object().put("digits", solution).finish())
-    expect solved.text_at("status") == "solved"
+    upload_solution(ann, puzzle)
 
     stalls = "{puzzle}/stalls"
     report = head.get(stalls)
@@ -891,7 +884,7 @@ test "a look back is the same after a mistake, the solution, a tip's removal and
     expect upload(ann, puzzle, "r1c3=1").text_at("status") == "mistake"
     expect hints_of(ann, puzzle).body == used.body
 
-    _ = ann.put("{puzzle}/grid", json.object().put("digits", solution).finish())
+    upload_solution(ann, puzzle)
     expect ann.get("{puzzle}/feed").int_at("total") == 0
     expect bob.delete("{puzzle}/tips/{lesson.q}").status() == 204
     kill()
@@ -934,8 +927,7 @@ test "looking back shows a solver each hint's box, its cell from level 2, and it
     second = hints_of(ann, puzzle)
     expect hints_in(second) == ([q_at_1, p_at_3], 4)
 
-    solved = ann.put("{puzzle}/grid", json.object().put("digits", solution).finish())
-    expect solved.text_at("status") == "solved"
+    upload_solution(ann, puzzle)
     expect bob.delete("{puzzle}/tips/{q}").status() == 204
     expect hints_of(ann, puzzle).body == second.body
   })
@@ -964,7 +956,7 @@ test "looking back doesn't tell a solver a conclusion that's still covered" {
     expect used.text_at("hints.0.opened_at")
       == head.get("{puzzle}/stalls").text_at("solvers.0.hints.0.opened_at")
 
-    _ = ann.put("{puzzle}/grid", json.object().put("digits", solution).finish())
+    upload_solution(ann, puzzle)
     expect bob.delete("{puzzle}/tips/{q}").status() == 204
     expect hints_of(ann, puzzle).body == used.body
   })
@@ -1041,7 +1033,7 @@ test "a solver can't tell two tips apart by fields that are above their level" {
   two_worlds.run(with_server, worlds => {
     head = log_in("head")
     (ann, bob) = (admit(head, "ann"), admit(head, "bob"))
-    puzzle = "/puzzles/{post_guided_puzzle(head).text_at("id")}"
+    puzzle = new_puzzle(head, guided: true)
     posted = worlds.secretly_either(
       owner: bob,
       outsiders: [ann],
@@ -1192,7 +1184,7 @@ test "a look back that races an opening shows all of it or none" {
 test "two openings at once with the same idempotency key open one level" {
   with_server(() => {
     head = log_in("head")
-    puzzle = "/puzzles/{post_guided_puzzle(head).text_at("id")}"
+    puzzle = new_puzzle(head, guided: true)
     tip_id = post_tip(head, puzzle, "", "r1c3=4").text_at("id")
     repeater = head.with_header("idempotency-key", "k")
     levels = simulate(only: [], () => tasks.map_index(2, _ => {
@@ -1248,7 +1240,7 @@ test "whatever fails, an accepted puzzle is kept, and a dismissed solver stays o
     }))
 
     if replies[0].end is :status(201) {
-      expect head.get("/puzzles/{replies[0].text_at("id")}").text_at("solution") == solution
+      expect head.get(path_of(replies[0])).text_at("solution") == solution
     }
 
     if replies[1].end is :status(200) { expect ann.get("/puzzles").status() == 403 }
@@ -1521,7 +1513,7 @@ test "a guided puzzle's feeds, openings, hints and report agree with a plain ver
     var solvers = ["ann", "bo"].map(name => Solver { name })
     head = log_in("head")
     clients = solvers.map(solver => admit(head, solver.name))
-    puzzle = "/puzzles/{post_guided_puzzle(head).text_at("id")}"
+    puzzle = new_puzzle(head, guided: true)
 
     for _ in 0..24 {
       while posted.size < 4 {
@@ -1589,7 +1581,7 @@ fn set_up_team(name: Str) -> Customer {
   head = log_in("head")
   (coach, solver) = (admit(head, "{name}-coach", "coach"), admit(head, name))
   (outsider, dismissed) = (sign_up("{name}-outsider"), admit(head, "{name}-dismissed"))
-  puzzle = "/puzzles/{post_puzzle(coach, "Puzzle of {name}").text_at("id")}"
+  puzzle = path_of(post_puzzle(coach, "Puzzle of {name}"))
   _ = post_tip(solver, puzzle, "r1c1=5", "r1c3=4", "Tip of {name}")
   _ = upload(solver, puzzle, "r1c4=6 r1c3:124 r1c6:248")
   lesson = Lesson(coach, coach)

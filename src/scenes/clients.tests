@@ -1,10 +1,15 @@
 // The requests that the scenes send.
 import json
-import server/scenarios { Reply, TestClient, anonymous, as_user }
+import server/scenarios { Reply, TestClient, anonymous, as_user, start }
 import ../sudoku/grid { Grid }
 import ../sudoku/samples { givens, make_grid, solution }
 
 pub const server_settings: List<Text> = ["COACH_NAME=head", "COACH_PASSWORD=head password"]
+
+// Restarts the server with this `COACH_NAME`, and the password that `log_in` uses for it.
+pub fn start_with_coach(name: Str) {
+  start(["COACH_NAME={name}", "COACH_PASSWORD={name} password"])
+}
 
 fn enter(path: Str, name: Str) -> TestClient {
   as_user(name).with_login(anonymous().post(path, "name={name}&password={name}+password", :form))
@@ -31,25 +36,28 @@ pub fn admit(coach: TestClient, name: Str, role: Str = "solver") -> TestClient {
   member
 }
 
-pub fn puzzle_body(title: Str, puzzle_givens: Str, puzzle_solution: Str) -> Text {
-  json.object()
-    .put("title", title)
-    .put("givens", puzzle_givens)
-    .put("solution", puzzle_solution)
-    .finish()
+pub fn puzzle_body(
+  title: Str,
+  puzzle_givens: Str = givens,
+  puzzle_solution: Str = solution,
+) -> json.Writer {
+  json.object().put("title", title).put("givens", puzzle_givens).put("solution", puzzle_solution)
 }
 
 pub fn post_puzzle(coach: TestClient, title: Str = "Warm-up") -> Reply {
-  coach.post("/puzzles", puzzle_body(title, givens, solution))
+  coach.post("/puzzles", puzzle_body(title).finish())
 }
-
-// Posts the sample puzzle, and returns its path.
-pub fn new_puzzle(coach: TestClient) -> Text { "/puzzles/{post_puzzle(coach).text_at("id")}" }
 
 // `guided` is that field's JSON.
 pub fn post_guided_puzzle(coach: TestClient, guided: Str = "true") -> Reply {
-  fields = puzzle_body("Guided", givens, solution)
-  coach.post("/puzzles", "{fields.trim_suffix("}")},\"guided\":{guided}}")
+  coach.post("/puzzles", puzzle_body("Guided").raw("guided", guided).finish())
+}
+
+pub fn path_of(posted_puzzle: Reply) -> Text { "/puzzles/{posted_puzzle.text_at("id")}" }
+
+// Posts the sample puzzle, and returns its path.
+pub fn new_puzzle(coach: TestClient, guided: Bool = false) -> Text {
+  path_of(if guided { post_guided_puzzle(coach) } else { post_puzzle(coach) })
 }
 
 // The premises are separated by spaces.
@@ -75,6 +83,11 @@ pub fn upload(solver: TestClient, puzzle: Str, entries: Str) -> Reply {
 pub fn upload_grid(solver: TestClient, puzzle: Str, grid: Grid) -> Reply {
   body = json.object().put("digits", "{grid.digits()}").put("candidates", grid.candidates())
   solver.put("{puzzle}/grid", body.finish())
+}
+
+pub fn upload_solution(solver: TestClient, puzzle: Str) {
+  reply = solver.put("{puzzle}/grid", json.object().put("digits", solution).finish())
+  expect reply.text_at("status") == "solved"
 }
 
 pub fn open_tip(reader: TestClient, puzzle: Str, tip_id: Str) -> Reply {
