@@ -94,13 +94,13 @@ test "a newcomer is an outsider until a coach lets them in" {
 test "only the head coach dismisses a coach" {
   with_server(() => {
     head = log_in("head")
-    (cy, di) = (admit(head, "cy", "coach"), admit(head, "di", "coach"))
-    expect set_role(cy, di, "solver").status() == 403
-    expect set_role(cy, head, "solver").status() == 403
-    expect set_role(cy, sign_up("ann"), "head_coach").status() == 403
-    expect post_puzzle(di).status() == 201
-    expect set_role(head, di, "solver").status() == 200
-    expect post_puzzle(di).status() == 403
+    (cyd, dee) = (admit(head, "cyd", "coach"), admit(head, "dee", "coach"))
+    expect set_role(cyd, dee, "solver").status() == 403
+    expect set_role(cyd, head, "solver").status() == 403
+    expect set_role(cyd, sign_up("ann"), "head_coach").status() == 403
+    expect post_puzzle(dee).status() == 201
+    expect set_role(head, dee, "solver").status() == 200
+    expect post_puzzle(dee).status() == 403
   })
 }
 
@@ -241,14 +241,14 @@ test "a tip that contradicts the solution is refused" {
 test "only its author and the coaches can list or remove a tip" {
   with_server(() => {
     head = log_in("head")
-    (ann, bo, puzzle) = (admit(head, "ann"), admit(head, "bo"), new_puzzle(head))
+    (ann, bob, puzzle) = (admit(head, "ann"), admit(head, "bob"), new_puzzle(head))
     [first, second] = ["r1c3=4", "r1c3<>2"].map(conclusion => {
       "{puzzle}/tips/{post_tip(ann, puzzle, "r1c1=5", conclusion).text_at("id")}"
     }) else panic("there are two")
 
-    expect [ann, bo, head].map(reader => reader.get("{puzzle}/tips").int_at("tips.size"))
+    expect [ann, bob, head].map(reader => reader.get("{puzzle}/tips").int_at("tips.size"))
       == [2, 0, 2]
-    expect bo.delete(first).status() == 403
+    expect bob.delete(first).status() == 403
     expect ann.delete(first).status() == 204 and head.delete(second).status() == 204
     expect head.get("{puzzle}/tips").int_at("tips.size") == 0
   })
@@ -270,12 +270,12 @@ test "a tip outlasts its author's account, without their name" {
 test "each teammate has their own grid, which starts as the givens" {
   with_server(() => {
     head = log_in("head")
-    (ann, bo, puzzle) = (admit(head, "ann"), admit(head, "bo"), new_puzzle(head))
+    (ann, bob, puzzle) = (admit(head, "ann"), admit(head, "bob"), new_puzzle(head))
     expect upload(ann, puzzle, "r1c3=4 r1c4:26").text_at("status") == "in_progress"
     saved = ann.get("{puzzle}/grid")
     expect saved.text_at("digits") == "534" + givens[3..]
     expect saved.json_at("candidates") == `{"r1c4":[2,6]}`
-    expect bo.get("{puzzle}/grid").text_at("digits") == givens
+    expect bob.get("{puzzle}/grid").text_at("digits") == givens
     expect upload(ann, "/puzzles/none", "").status() == 404
   })
 }
@@ -306,12 +306,12 @@ test "a malformed grid is refused" {
 test "each reader's feed follows their own grid, and has only this puzzle's tips" {
   with_server(() => {
     head = log_in("head")
-    (ann, bo, puzzle) = (admit(head, "ann"), admit(head, "bo"), new_puzzle(head))
+    (ann, bob, puzzle) = (admit(head, "ann"), admit(head, "bob"), new_puzzle(head))
     _ = post_tip(head, puzzle, "r1c1=5", "r1c3=4")
     _ = post_tip(head, puzzle, "r1c3=4", "r1c4=6", "Look along the top row.")
     _ = post_tip(head, new_puzzle(head), "", "r9c1=3")
     _ = upload(ann, puzzle, "r1c3=4")
-    expect feed_of(ann, puzzle) == ["r1c4=6"] and feed_of(bo, puzzle) == ["r1c3=4"]
+    expect feed_of(ann, puzzle) == ["r1c4=6"] and feed_of(bob, puzzle) == ["r1c3=4"]
     expect ann.get("{puzzle}/feed").text_at("tips.0.text") == "Look along the top row."
     expect ann.get("/puzzles/none/feed").status() == 404
   })
@@ -413,13 +413,13 @@ test "a coach sees who has stalled, why and where" {
     puzzle = new_puzzle(head)
     _ = post_tip(head, puzzle, "", "r1c3=4")
     _ = post_tip(head, puzzle, "r1c4=6", "r1c6=8")
-    for (name, entries) in [("ann", "r9c1=3"), ("bo", "r9c1=1"), ("cy", "r1c3=4")] {
+    for (name, entries) in [("ann", "r9c1=3"), ("bob", "r9c1=1"), ("cyd", "r1c3=4")] {
       _ = upload(admit(head, name), puzzle, entries)
       wait(1m)
     }
 
     report = head.get("{puzzle}/stalls")
-    expect names_in(report, "solvers") == ["bo", "cy", "ann"]
+    expect names_in(report, "solvers") == ["bob", "cyd", "ann"]
     expect items_in(report, "solvers").map(solver => solver.json_at("stalled"))
       == [`"mistake"`, `"no_tips"`, "null"]
     expect report.json_at("wrong_cells") == `[{"cell":"r9c1","solvers":1}]`
@@ -512,9 +512,9 @@ test "a new right digit is progress without the old marks, which still count aft
 test "those who have left the team aren't in the report" {
   with_server(() => {
     head = log_in("head")
-    (ann, bo, puzzle) = (admit(head, "ann"), admit(head, "bo"), new_puzzle(head))
-    for solver in [ann, bo] { _ = upload(solver, puzzle, "") }
-    expect set_role(head, ann, "outsider").status() == 200 and delete_account(bo).status() == 204
+    (ann, bob, puzzle) = (admit(head, "ann"), admit(head, "bob"), new_puzzle(head))
+    for solver in [ann, bob] { _ = upload(solver, puzzle, "") }
+    expect set_role(head, ann, "outsider").status() == 200 and delete_account(bob).status() == 204
     report = head.get("{puzzle}/stalls")
     expect report.int_at("solvers.size") == 0 and report.json_at("not_started") == "[]"
   })
@@ -524,7 +524,7 @@ test "a coach sees which solvers haven't uploaded a grid" {
   with_server(() => {
     head = log_in("head")
     (ann, bob, cyd) = (admit(head, "ann"), admit(head, "bob"), admit(head, "cyd"))
-    _ = (sign_up("zed"), admit(head, "di", "coach"))
+    _ = (sign_up("zed"), admit(head, "dee", "coach"))
     puzzle = new_puzzle(head)
     _ = upload(ann, puzzle, "")
     _ = upload(bob, new_puzzle(head), "")
@@ -981,11 +981,11 @@ test "a solver can't tell whether someone else has a grid, or what's in it" {
   is_first_upload = each(true, false)
   two_worlds.run(with_server, worlds => {
     head = log_in("head")
-    (ann, bo, outsider) = (admit(head, "ann"), admit(head, "bo"), sign_up("zed"))
+    (ann, bob, outsider) = (admit(head, "ann"), admit(head, "bob"), sign_up("zed"))
     puzzle = new_puzzle(head)
     tip_id = post_tip(ann, puzzle, "", "r1c3=4").text_at("id")
-    _ = post_tip(bo, puzzle, "r1c3=4", "r1c4=6")
-    outsiders = [bo, outsider, anonymous()]
+    _ = post_tip(bob, puzzle, "r1c3=4", "r1c4=6")
+    outsiders = [bob, outsider, anonymous()]
     if is_first_upload {
       _ = worlds.secretly(owner: ann, outsiders, () => upload(ann, puzzle, "r1c3=4 r1c4:26"))
     } else {
@@ -997,11 +997,11 @@ test "a solver can't tell whether someone else has a grid, or what's in it" {
       )
     }
 
-    // Bo has no grid at first, and then the one that Ann may have.
-    _ = feed_of(bo, puzzle)
+    // Bob has no grid at first, and then the one that Ann may have.
+    _ = feed_of(bob, puzzle)
     for other in outsiders { _ = open_tip(other, puzzle, tip_id) }
-    _ = upload(bo, puzzle, "r1c3=4 r1c4:26")
-    _ = post_tip(bo, puzzle, "r1c3=4", "r1c6=8")
+    _ = upload(bob, puzzle, "r1c3=4 r1c4:26")
+    _ = post_tip(bob, puzzle, "r1c3=4", "r1c6=8")
     worlds.also_get(["{puzzle}/feed?limit=1", "{puzzle}/tips?limit=1"])
   })
 }
@@ -1103,10 +1103,10 @@ test "a solver is told the same of any mistake, and of any false tip" {
 test "a tip or a grid that races its puzzle's removal is saved first or refused" {
   with_server(() => {
     head = log_in("head")
-    (ann, bo, puzzle) = (admit(head, "ann"), admit(head, "bo"), new_puzzle(head))
+    (ann, bob, puzzle) = (admit(head, "ann"), admit(head, "bob"), new_puzzle(head))
     statuses = simulate(only: [], () => tasks.map_index(3, i => match i {
       0 => post_tip(ann, puzzle, "", "r1c3=4").status()
-      1 => upload(bo, puzzle, "r1c3=4").status()
+      1 => upload(bob, puzzle, "r1c3=4").status()
       else => head.delete(puzzle).status()
     }))
 
@@ -1121,7 +1121,7 @@ test "teammates who upload at once each get their own feed" {
     puzzle = new_puzzle(head)
     _ = post_tip(head, puzzle, "", "r1c3=4")
     _ = post_tip(head, puzzle, "r1c3=4", "r1c4=6")
-    solvers = ["ann", "bo", "cy"].map(name => admit(head, name))
+    solvers = ["ann", "bob", "cyd"].map(name => admit(head, name))
     feeds = simulate(only: [], () => tasks.map_index(3, i => {
       _ = upload(solvers[i], puzzle, ["", "r1c3=4", "r1c3=2"][i])
       feed_of(solvers[i], puzzle).join(" ")
@@ -1134,11 +1134,11 @@ test "teammates who upload at once each get their own feed" {
 test "a coach's puzzle that races their dismissal is saved first or refused" {
   with_server(() => {
     head = log_in("head")
-    cy = admit(head, "cy", "coach")
-    role_path = "/members/{id_of(cy)}/role"
+    cyd = admit(head, "cyd", "coach")
+    role_path = "/members/{id_of(cyd)}/role"
     statuses = simulate(only: [], () => tasks.map_index(2, i => {
       if i == 0 {
-        post_puzzle(cy).status()
+        post_puzzle(cyd).status()
       } else {
         head.put(role_path, `{"role":"solver"}`).status()
       }
@@ -1320,7 +1320,7 @@ test "members' roles agree with a plain version, over any starts and changes of 
     clients["head"] = newest_head
 
     for _ in 0..12 {
-      name = ["head", "ann", "bo", "cy", "di", "ed"][rng.below(6)]
+      name = ["head", "ann", "bob", "cyd", "dee", "ed"][rng.below(6)]
       if rng.below(2) == 0 {
         is_good_password = rng.below(4) > 0
         password = if is_good_password { "{name} password" } else { Text("x") }
@@ -1417,7 +1417,7 @@ test "the server's stall report agrees with a plain version" (seed: u64) {
   set_time_limit(5m)
   with_server(() => {
     var rng = random.new(seed), posted = List<Tip>()
-    var solvers = ["ann", "bo", "cy"].map(name => Solver { name })
+    var solvers = ["ann", "bob", "cyd"].map(name => Solver { name })
     head = log_in("head")
     clients = solvers.map(solver => admit(head, solver.name))
     (puzzle, other_puzzle) = (new_puzzle(head), new_puzzle(head))
@@ -1510,7 +1510,7 @@ test "a guided puzzle's feeds, openings, hints and report agree with a plain ver
   set_time_limit(5m)
   with_server(() => {
     var rng = random.new(seed), posted = List<Tip>(), ids = List<Text>()
-    var solvers = ["ann", "bo"].map(name => Solver { name })
+    var solvers = ["ann", "bob"].map(name => Solver { name })
     head = log_in("head")
     clients = solvers.map(solver => admit(head, solver.name))
     puzzle = new_puzzle(head, guided: true)
