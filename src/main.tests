@@ -29,16 +29,7 @@ fn with_server(scene: fn()) { scenarios.run(main, settings: server_settings, sce
 
 // Accounts
 
-test "an old session needs the password to delete the account" {
-  with_server(() => {
-    ann = sign_up("ann")
-    wait(day)
-    expect ann.delete("/me").status() == 403
-    expect delete_account(ann).status() == 204
-  })
-}
-
-test "a new session needs the password too, and a wrong one deletes nothing" {
+test "a wrong password deletes nothing, even just after logging in" {
   with_server(() => {
     head = log_in("head")
     (_, puzzle) = (admit(head, "ann"), new_puzzle(head))
@@ -55,7 +46,8 @@ test "a new session needs the password too, and a wrong one deletes nothing" {
 }
 
 test "only its own password deletes an account, whatever the session's age or the clock" {
-  (is_first_session, age) = (each(true, false), each(-1h, 0s, 9m, day))
+  is_first_session = each(true, false)
+  (waited, clock_change) = each((0s, -1h), (0s, 0s), (0s, 9m), (0s, day), (day, 0s))
   body = each(
     "",
     "\{}",
@@ -70,8 +62,10 @@ test "only its own password deletes an account, whatever the session's age or th
   with_server(() => {
     joined = sign_up("ann")
     ann = if is_first_session { joined } else { log_in("ann") }
-    move_clock(age)
+    wait(waited)
+    move_clock(clock_change)
     expect ann.call("DELETE", "/me", body).status() == 403 and ann.get("/me").status() == 200
+    expect ann.delete("/me").status() == 403
     expect delete_account(ann).status() == 204
     expect joined.get("/me").status() == 401
   })
@@ -924,12 +918,14 @@ test "looking back shows a solver each hint's box, its cell from level 2, and it
     expect hints_in(hints_of(ann, puzzle)) == ([q_at_1, p_at_2], 3)
 
     _ = open_tip(ann, puzzle, p)
-    second = hints_of(ann, puzzle)
-    expect hints_in(second) == ([q_at_1, p_at_3], 4)
+    used = hints_of(ann, puzzle)
+    expect hints_in(used) == ([q_at_1, p_at_3], 4)
+    expect used.text_at("hints.0.opened_at")
+      == head.get("{puzzle}/stalls").text_at("solvers.0.hints.0.opened_at")
 
     upload_solution(ann, puzzle)
     expect bob.delete("{puzzle}/tips/{q}").status() == 204
-    expect hints_of(ann, puzzle).body == second.body
+    expect hints_of(ann, puzzle).body == used.body
   })
 }
 
@@ -941,24 +937,6 @@ test "a coach looks back at a hint's box, cell and fact, and the report has just
     expect hints_in(hints_of(head, puzzle)) == ([q_at_1_for_coach], 1)
     reported = head.get("{puzzle}/stalls").json_at("solvers.0.hints.0")
     expect field_names(reported) == "fact level opened_at"
-  })
-}
-
-test "looking back doesn't tell a solver a conclusion that's still covered" {
-  with_server(() => {
-    Team { head, ann, bob, .. } = Team()
-    Lesson { puzzle, p, q, .. } = Lesson(head, bob)
-    for id in [q, p, p] { _ = open_tip(ann, puzzle, id) }
-    expect hints_in(hints_of(ann, puzzle)) == ([q_at_1, p_at_2], 3)
-    _ = open_tip(ann, puzzle, p)
-    used = hints_of(ann, puzzle)
-    expect hints_in(used) == ([q_at_1, p_at_3], 4)
-    expect used.text_at("hints.0.opened_at")
-      == head.get("{puzzle}/stalls").text_at("solvers.0.hints.0.opened_at")
-
-    upload_solution(ann, puzzle)
-    expect bob.delete("{puzzle}/tips/{q}").status() == 204
-    expect hints_of(ann, puzzle).body == used.body
   })
 }
 
