@@ -1,17 +1,16 @@
-// These tests run the real server on a simulated network, disk and clock.
+// A scene runs the real server on a simulated network, disk and clock. Those about one subject are
+// in scenes/.
 import json
 import random
 import tasks
 import server/access_test { Customer }
 import server/request_search
-import server/scenarios {
-  Reply, TestClient, anonymous, day, kill, move_clock, power_loss, start, wait,
-}
+import server/scenarios { anonymous, kill, power_loss, Reply, start, TestClient, wait }
 import server/two_worlds
 import ./scenes/clients {
-  admit, id_of, upload, upload_grid, new_puzzle, post_tip, log_in, set_role, post_puzzle,
-  post_guided_puzzle, puzzle_body, server_settings, sign_up, open_tip, hints_of, delete_account,
-  path_of, start_with_coach, upload_solution,
+  admit, delete_account, hints_of, id_of, log_in, new_puzzle, open_tip, path_of, post_guided_puzzle,
+  post_puzzle, post_tip, server_settings, set_role, sign_up, start_with_coach, upload, upload_grid,
+  upload_solution,
 }
 import ./scenes/replies {
   expect_feed, feed_of, field_names, hinted_facts_in, hints_in, items_in, levels_of, names_in,
@@ -25,275 +24,7 @@ import ./sudoku/tip { Tip }
 
 with scenarios
 
-fn with_server(scene: fn()) { scenarios.run(main, settings: server_settings, scene) }
-
-// Accounts
-
-test "a wrong password deletes nothing, even just after logging in" {
-  with_server(() => {
-    head = log_in("head")
-    (_, puzzle) = (admit(head, "ann"), new_puzzle(head))
-    ann = log_in("ann")
-    grid = upload(ann, puzzle, "r1c3=4").body
-    for body in [`{"password":"wrong password"}`, `{"password":""}`, ""] {
-      expect ann.call("DELETE", "/me", body).status() == 403
-      expect ann.get("{puzzle}/grid").body == grid
-    }
-
-    expect delete_account(ann).status() == 204
-    expect ann.get("{puzzle}/grid").status() == 401
-  })
-}
-
-test "only its own password deletes an account, whatever the session's age or the clock" {
-  is_first_session = each(true, false)
-  (waited, clock_change) = each((0s, -1h), (0s, 0s), (0s, 9m), (0s, day), (day, 0s))
-  body = each(
-    "",
-    "\{}",
-    `{"password":null}`,
-    `{"password":""}`,
-    `{"password":"Ann password"}`,
-    `{"password":"ann password "}`,
-    `{"password":"head password"}`,
-    `{"name":"head","password":"head password"}`,
-  )
-
-  with_server(() => {
-    joined = sign_up("ann")
-    ann = if is_first_session { joined } else { log_in("ann") }
-    wait(waited)
-    move_clock(clock_change)
-    expect ann.call("DELETE", "/me", body).status() == 403 and ann.get("/me").status() == 200
-    expect ann.delete("/me").status() == 403
-    expect delete_account(ann).status() == 204
-    expect joined.get("/me").status() == 401
-  })
-}
-
-// The team
-
-test "a newcomer is an outsider until a coach lets them in" {
-  with_server(() => {
-    (head, ann) = (log_in("head"), sign_up("ann"))
-    expect ann.get("/me").text_at("role") == "outsider"
-    expect set_role(ann, ann, "solver").status() == 403
-    expect set_role(head, ann, "solver").text_at("role") == "solver"
-    expect ann.get("/me").text_at("role") == "solver"
-    expect set_role(ann, ann, "coach").status() == 403
-    expect head.put("/members/nobody/role", `{"role":"solver"}`).status() == 404
-  })
-}
-
-test "only the head coach dismisses a coach" {
-  with_server(() => {
-    head = log_in("head")
-    (cyd, dee) = (admit(head, "cyd", "coach"), admit(head, "dee", "coach"))
-    expect set_role(cyd, dee, "solver").status() == 403
-    expect set_role(cyd, head, "solver").status() == 403
-    expect set_role(cyd, sign_up("ann"), "head_coach").status() == 403
-    expect post_puzzle(dee).status() == 201
-    expect set_role(head, dee, "solver").status() == 200
-    expect post_puzzle(dee).status() == 403
-  })
-}
-
-test "a coach lists the members a page at a time" {
-  with_server(() => {
-    head = log_in("head")
-    expect admit(head, "ann").get("/members").status() == 403
-    first = head.get("/members?limit=1")
-    second = head.get("/members?limit=1&from={first.text_at("next")}")
-    expect [first, second].map(page => page.text_at("members.0.name")).sorted() == ["ann", "head"]
-    expect second.json_at("next") == "null"
-  })
-}
-
-test "a start that makes a new head coach shuts out every earlier one" {
-  with_server(() => {
-    head = log_in("head")
-    _ = (admit(head, "ann"), admit(head, "bob"))
-    puzzle = new_puzzle(head)
-    (cyd, _) = (admit(head, "cyd", "head_coach"), admit(head, "dee", "coach"))
-
-    start_with_coach("head2")
-    head2 = log_in("head2")
-    expect roles_seen_by(head2) == [
-      "head: outsider", "ann: solver", "bob: solver", "cyd: outsider", "dee: coach",
-      "head2: head_coach",
-    ]
-    expect head.get(puzzle).status() == 403 and head.delete(puzzle).status() == 403
-    expect head2.get(puzzle).text_at("solution") == solution
-
-    expect set_role(head2, cyd, "head_coach").status() == 200
-    start_with_coach("head2")
-    expect cyd.get("/me").text_at("role") == "head_coach"
-  })
-}
-
-test "a start that makes no account changes no role" {
-  with_server(() => {
-    head = log_in("head")
-    _ = (admit(head, "ann"), admit(head, "bob"))
-    for variables in [
-      ["COACH_NAME=ann", "COACH_PASSWORD=ann password"],
-      ["COACH_NAME=", "COACH_PASSWORD="],
-      ["COACH_NAME=head3", "COACH_PASSWORD=x"],
-    ] {
-      start(variables.map(variable => Text(variable)))
-      expect roles_seen_by(head) == ["head: head_coach", "ann: solver", "bob: solver"]
-    }
-
-    for name in ["head2", "head"] {
-      start_with_coach(name)
-      expect roles_seen_by(log_in("head2"))
-        == ["head: outsider", "ann: solver", "bob: solver", "head2: head_coach"]
-    }
-  })
-}
-
-// Puzzles
-
-test "only a coach posts a puzzle" {
-  with_server(() => {
-    expect post_puzzle(log_in("head")).text_at("givens") == givens
-    expect post_puzzle(sign_up("ann")).status() == 403
-    expect post_puzzle(anonymous()).status() == 401
-  })
-}
-
-test "a puzzle is saved once for each idempotency key, even across a crash" {
-  with_server(() => {
-    head = log_in("head").with_header("idempotency-key", "k")
-    id = post_puzzle(head).text_at("id")
-    kill()
-    start([])
-    expect post_puzzle(head).text_at("id") == id
-  })
-}
-
-test "a flawed puzzle is refused" {
-  with_server(() => {
-    head = log_in("head")
-    expect head.post("/puzzles", puzzle_body("A", "53").finish()).text_at("field") == "givens"
-    for (bad_givens, bad_solution, code) in [
-      (givens, givens, "bad_solution"),
-      (givens, "1".repeat(81), "bad_solution"),
-      ("1" + givens[1..], solution, "bad_givens"),
-      (".".repeat(72) + givens[72..], solution, "many_solutions"),
-    ] {
-      reply = head.post("/puzzles", puzzle_body("A", bad_givens, bad_solution).finish())
-      expect reply.status() == 422 and reply.text_at("error") == code
-    }
-  })
-}
-
-test "teammates see the puzzles, newest first, and only coaches see the solutions" {
-  with_server(() => {
-    head = log_in("head")
-    (ann, outsider) = (admit(head, "ann"), sign_up("zed"))
-    id = post_puzzle(head, "Older").text_at("id")
-    _ = post_puzzle(head, "Newer")
-    expect ann.get("/puzzles").text_at("puzzles.0.title") == "Newer"
-    for path in ["/puzzles", "/puzzles/{id}"] {
-      expect ann.get(path).contains(givens) and not ann.get(path).contains(solution)
-      expect head.get(path).contains(solution)
-      expect outsider.get(path).status() == 403
-    }
-  })
-}
-
-test "a coach removes a puzzle" {
-  with_server(() => {
-    head = log_in("head")
-    path = new_puzzle(head)
-    expect post_tip(head, path, "", "r1c3=4").status() == 201
-    expect upload(head, path, "r1c3=4").status() == 200
-    expect admit(head, "ann").delete(path).status() == 403
-    expect head.delete(path).status() == 204
-    expect head.get(path).status() == 404 and head.delete(path).status() == 404
-  })
-}
-
-// Tips
-
-test "a tip that contradicts the solution is refused" {
-  with_server(() => {
-    head = log_in("head")
-    (ann, puzzle) = (admit(head, "ann"), new_puzzle(head))
-    for (premises, conclusion) in [("", "r1c3=2"), ("", "r1c3<>4"), ("r1c4=2", "r1c3=4")] {
-      reply = post_tip(ann, puzzle, premises, conclusion)
-      expect reply.status() == 422 and reply.text_at("error") == "contradicts_solution"
-    }
-
-    expect post_tip(ann, puzzle, "r1c1=5", "r1c3").status() == 400
-    expect post_tip(ann, "/puzzles/none", "r1c1=5", "r1c3=4").status() == 404
-    expect head.get("{puzzle}/tips").int_at("tips.size") == 0
-  })
-}
-
-test "only its author and the coaches can list or remove a tip" {
-  with_server(() => {
-    head = log_in("head")
-    (ann, bob, puzzle) = (admit(head, "ann"), admit(head, "bob"), new_puzzle(head))
-    [first, second] = ["r1c3=4", "r1c3<>2"].map(conclusion => {
-      "{puzzle}/tips/{post_tip(ann, puzzle, "r1c1=5", conclusion).text_at("id")}"
-    }) else panic("there are two")
-
-    expect [ann, bob, head].map(reader => reader.get("{puzzle}/tips").int_at("tips.size"))
-      == [2, 0, 2]
-    expect bob.delete(first).status() == 403
-    expect ann.delete(first).status() == 204 and head.delete(second).status() == 204
-    expect head.get("{puzzle}/tips").int_at("tips.size") == 0
-  })
-}
-
-test "a tip outlasts its author's account, without their name" {
-  with_server(() => {
-    head = log_in("head")
-    (ann, puzzle) = (admit(head, "ann"), new_puzzle(head))
-    expect post_tip(ann, puzzle, "", "r1c3=4").text_at("author") == "ann"
-    expect delete_account(ann).status() == 204
-    wait(1m)
-    expect head.get("{puzzle}/tips").json_at("tips.0.author") == "null"
-  })
-}
-
-// Grids
-
-test "each teammate has their own grid, which starts as the givens" {
-  with_server(() => {
-    head = log_in("head")
-    (ann, bob, puzzle) = (admit(head, "ann"), admit(head, "bob"), new_puzzle(head))
-    expect upload(ann, puzzle, "r1c3=4 r1c4:26").text_at("status") == "in_progress"
-    saved = ann.get("{puzzle}/grid")
-    expect saved.text_at("digits") == "534" + givens[3..]
-    expect saved.json_at("candidates") == `{"r1c4":[2,6]}`
-    expect bob.get("{puzzle}/grid").text_at("digits") == givens
-    expect upload(ann, "/puzzles/none", "").status() == 404
-  })
-}
-
-test "an upload's reply says whether it has a mistake or is solved" {
-  with_server(() => {
-    head = log_in("head")
-    puzzle = new_puzzle(head)
-    expect upload(head, puzzle, "r1c3=2").text_at("status") == "mistake"
-    expect upload(head, puzzle, "r1c3:12").text_at("status") == "mistake"
-    upload_solution(head, puzzle)
-  })
-}
-
-test "a malformed grid is refused" {
-  with_server(() => {
-    head = log_in("head")
-    puzzle = new_puzzle(head)
-    for marks in [`{"r0c1":[1]}`, `{"r1c3":[0]}`, `{"r1c3":[10]}`, `{"r1c3":"12"}`] {
-      body = "\{\"digits\":\"{givens}\",\"candidates\":{marks}}"
-      expect head.put("{puzzle}/grid", body).status() == 400
-    }
-  })
-}
+pub fn with_server(scene: fn()) { scenarios.run(main, settings: server_settings, scene) }
 
 // Feeds
 

@@ -1,0 +1,68 @@
+// Posting, listing and removing puzzles.
+import server/scenarios { anonymous, kill, start }
+import ../main { with_server }
+import ../sudoku/samples { givens, solution }
+import ./clients { admit, log_in, new_puzzle, post_puzzle, post_tip, puzzle_body, sign_up, upload }
+
+with scenarios
+
+test "only a coach posts a puzzle" {
+  with_server(() => {
+    expect post_puzzle(log_in("head")).text_at("givens") == givens
+    expect post_puzzle(sign_up("ann")).status() == 403
+    expect post_puzzle(anonymous()).status() == 401
+  })
+}
+
+test "a puzzle is saved once for each idempotency key, even across a crash" {
+  with_server(() => {
+    head = log_in("head").with_header("idempotency-key", "k")
+    id = post_puzzle(head).text_at("id")
+    kill()
+    start([])
+    expect post_puzzle(head).text_at("id") == id
+  })
+}
+
+test "a flawed puzzle is refused" {
+  with_server(() => {
+    head = log_in("head")
+    expect head.post("/puzzles", puzzle_body("A", "53").finish()).text_at("field") == "givens"
+    for (bad_givens, bad_solution, code) in [
+      (givens, givens, "bad_solution"),
+      (givens, "1".repeat(81), "bad_solution"),
+      ("1" + givens[1..], solution, "bad_givens"),
+      (".".repeat(72) + givens[72..], solution, "many_solutions"),
+    ] {
+      reply = head.post("/puzzles", puzzle_body("A", bad_givens, bad_solution).finish())
+      expect reply.status() == 422 and reply.text_at("error") == code
+    }
+  })
+}
+
+test "teammates see the puzzles, newest first, and only coaches see the solutions" {
+  with_server(() => {
+    head = log_in("head")
+    (ann, outsider) = (admit(head, "ann"), sign_up("zed"))
+    id = post_puzzle(head, "Older").text_at("id")
+    _ = post_puzzle(head, "Newer")
+    expect ann.get("/puzzles").text_at("puzzles.0.title") == "Newer"
+    for path in ["/puzzles", "/puzzles/{id}"] {
+      expect ann.get(path).contains(givens) and not ann.get(path).contains(solution)
+      expect head.get(path).contains(solution)
+      expect outsider.get(path).status() == 403
+    }
+  })
+}
+
+test "a coach removes a puzzle" {
+  with_server(() => {
+    head = log_in("head")
+    path = new_puzzle(head)
+    expect post_tip(head, path, "", "r1c3=4").status() == 201
+    expect upload(head, path, "r1c3=4").status() == 200
+    expect admit(head, "ann").delete(path).status() == 403
+    expect head.delete(path).status() == 204
+    expect head.get(path).status() == 404 and head.delete(path).status() == 404
+  })
+}
