@@ -1,6 +1,7 @@
 // How the scenes read the server's replies.
 import json
-import server/scenarios { Reply, TestClient }
+import server/scenarios { Reply, TestClient, wait }
+import ./clients { upload }
 
 // The items of a list in a reply. Each can be read as if it were a reply of its own.
 pub fn items_in(reply: Reply, list: Str) -> List<Reply> {
@@ -47,6 +48,18 @@ pub fn expect_feed(feed: Reply, ids: [Text], expected: [(Int, Int)]) {
 pub fn solver_in(report: Reply, name: Str) -> Reply {
   items_in(report, "solvers").first_where(solver => solver.text_at("name") == name)
     else panic("they aren't in the report")
+}
+
+// Uploads a grid after a minute, and returns whether the report says that it got its sender
+// further. They have to be the only one with a grid.
+pub fn gets_further(coach: TestClient, solver: TestClient, puzzle: Str, entries: Str) -> Bool {
+  before = coach.get("{puzzle}/stalls").text_at("solvers.0.progressed_at")
+  wait(1m)
+  expect upload(solver, puzzle, entries).status() == 200
+  report = coach.get("{puzzle}/stalls")
+  after = report.text_at("solvers.0.progressed_at")
+  expect after == before or after == report.text_at("solvers.0.uploaded_at")
+  after != before
 }
 
 // The `hints` and `hints_used` of a look back, or of a solver's entry in a stall report. Each hint
