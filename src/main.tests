@@ -8,13 +8,13 @@ import server/request_search
 import server/scenarios { anonymous, kill, power_loss, Reply, start, TestClient, wait }
 import server/two_worlds
 import ./scenes/clients {
-  admit, delete_account, hints_of, id_of, log_in, new_puzzle, open_tip, path_of, post_guided_puzzle,
-  post_puzzle, post_tip, server_settings, set_role, sign_up, start_with_coach, upload, upload_grid,
-  upload_solution,
+  admit, delete_account, hints_of, id_of, log_in, new_puzzle, open_tip, path_of, post_puzzle,
+  post_tip, server_settings, set_role, sign_up, start_with_coach, upload, upload_grid,
 }
+import ./scenes/lesson { Lesson, q_at_2, q_at_3, Team }
 import ./scenes/replies {
-  expect_feed, feed_of, field_names, gets_further, hinted_facts_in, hints_in, items_in, levels_of,
-  names_in, roles_seen_by, solver_in,
+  expect_feed, feed_of, field_names, hinted_facts_in, hints_in, items_in, levels_of, names_in,
+  roles_seen_by, solver_in,
 }
 import ./sudoku/facts { Fact }
 import ./sudoku/grid { Grid }
@@ -25,411 +25,6 @@ import ./sudoku/tip { Tip }
 with scenarios
 
 pub fn with_server(scene: fn()) { scenarios.run(main, settings: server_settings, scene) }
-
-// Guided puzzles
-
-test "a puzzle is guided only if it's posted so, and says which wherever it's shown" {
-  with_server(() => {
-    head = log_in("head")
-    ann = admit(head, "ann")
-    posted = [post_guided_puzzle(head), post_guided_puzzle(head, "false"), post_puzzle(head)]
-    for at, guided in ["true", "false", "false"] {
-      expect posted[at].json_at("guided") == guided
-      for reader in [ann, head] {
-        expect reader.get(path_of(posted[at])).json_at("guided") == guided
-        expect reader.get("/puzzles").json_at("puzzles.{2 - at}.guided") == guided
-      }
-    }
-
-    for guided in [`"yes"`, "1", "null"] { expect post_guided_puzzle(head, guided).status() == 400 }
-  })
-}
-
-data Team { head: TestClient, ann: TestClient, bob: TestClient, cyd: TestClient }
-
-fn Team.new() -> Team {
-  head = log_in("head")
-  Team { head, ann: admit(head, "ann"), bob: admit(head, "bob"), cyd: admit(head, "cyd") }
-}
-
-// A puzzle's path, and the ids of Bob's four tips. P and P2 share a conclusion, which unlocks R.
-data Lesson { puzzle: Text, p: Text, q: Text, r: Text, p2: Text }
-
-fn Lesson.new(head: TestClient, bob: TestClient, guided: Bool = true) -> Lesson {
-  puzzle = new_puzzle(head, guided)
-  p = post_tip(bob, puzzle, "r5c5<>7 r5c5<>9", "r5c5=5", "Look at the middle.").text_at("id")
-  q = post_tip(bob, puzzle, "", "r3c9<>2").text_at("id")
-  r = post_tip(bob, puzzle, "r5c5=5", "r5c2=2").text_at("id")
-  p2 = post_tip(bob, puzzle, "r5c4=8", "r5c5=5").text_at("id")
-  Lesson { puzzle, p, q, r, p2 }
-}
-
-test "a guided feed starts with every tip covered, even for its author and a coach" {
-  with_server(() => {
-    Team { head, ann, bob, .. } = Team()
-    Lesson { puzzle, p, q, p2, .. } = Lesson(head, bob)
-    feed = ann.get("{puzzle}/feed")
-    expect_feed(feed, [p, p2, q], [(0, 1), (1, 1), (2, 0)])
-    for at in 0..3 {
-      expect field_names(feed.json_at("tips.{at}")) == "id author level posted_at unlocks"
-      expect feed.int_at("tips.{at}.level") == 0 and feed.text_at("tips.{at}.author") == "bob"
-    }
-
-    for reader in [bob, head] {
-      expect reader.get("{puzzle}/feed").body == feed.body
-      listed = reader.get("{puzzle}/tips")
-      for at in 0..4 {
-        expect field_names(listed.json_at("tips.{at}"))
-          == "id author premises conclusion text posted_at"
-      }
-    }
-
-    expect delete_account(bob).status() == 204
-    expect ann.get("{puzzle}/feed").body == feed.body.replace(`"bob"`, "null")
-  })
-}
-
-test "an unguided feed has whole tips, with no level, box or cell" {
-  with_server(() => {
-    Team { head, ann, bob, .. } = Team()
-    feed = ann.get("{Lesson(head, bob, guided: false).puzzle}/feed")
-    for at in 0..3 {
-      expect field_names(feed.json_at("tips.{at}"))
-        == "id author premises conclusion text posted_at unlocks"
-    }
-  })
-}
-
-test "each opening shows more of the tips with that conclusion, to that reader alone" {
-  with_server(() => {
-    Team { head, ann, bob, cyd } = Team()
-    Lesson { puzzle, p, p2, .. } = Lesson(head, bob)
-    unopened = cyd.get("{puzzle}/feed").body
-
-    first = open_tip(ann, puzzle, p)
-    expect first.status() == 200 and first.int_at("level") == 1 and first.int_at("box") == 5
-    expect field_names(first.body) == "id author level box posted_at unlocks"
-
-    second = open_tip(ann, puzzle, p2)
-    expect second.body.contains(`"level":2,"box":5,"cell":"r5c5","premises":["r5c4=8"]`)
-    feed = ann.get("{puzzle}/feed")
-    expect levels_of(ann, puzzle) == [2, 2, 0] and feed.json_at("tips.1") == second.body
-    expect feed.json_at("tips.0.premises") == json.encode(["r5c5<>7", "r5c5<>9"])
-    expect field_names(feed.json_at("tips.0"))
-      == "id author level box cell premises posted_at unlocks"
-
-    third = open_tip(ann, puzzle, p)
-    expect third.int_at("level") == 3 and third.text_at("conclusion") == "r5c5=5"
-    expect third.text_at("text") == "Look at the middle."
-    expect field_names(third.body)
-      == "id author level box cell premises conclusion text posted_at unlocks"
-    expect open_tip(ann, puzzle, p).body == third.body
-    expect head.get("{puzzle}/stalls").int_at("solvers.0.hints_used") == 3
-    expect cyd.get("{puzzle}/feed").body == unopened
-  })
-}
-
-test "a tip that isn't in the feed gets the same 404 as one that doesn't exist, and starts nobody" {
-  with_server(() => {
-    Team { head, ann, bob, .. } = Team()
-    Lesson { puzzle, p, r, .. } = Lesson(head, bob)
-    refusals = [r, "0".repeat(32), Lesson(head, bob).p].map(id => open_tip(ann, puzzle, id))
-    for refusal in refusals {
-      expect refusal.status() == 404 and refusal.body == refusals[0].body
-    }
-
-    expect open_tip(ann, "/puzzles/none", p).status() == 404
-    expect open_tip(sign_up("zed"), puzzle, p).status() == 403
-    expect names_in(head.get("{puzzle}/stalls"), "not_started") == ["ann", "bob", "cyd"]
-  })
-}
-
-test "an unguided puzzle refuses an opening, whatever the grid and the tip are" {
-  with_server(() => {
-    Team { head, ann, bob, cyd } = Team()
-    Lesson { puzzle, p, .. } = Lesson(head, bob, guided: false)
-    _ = upload(cyd, puzzle, "r1c3=1")
-    for refusal in [
-      open_tip(ann, puzzle, p),
-      open_tip(cyd, puzzle, p),
-      open_tip(ann, puzzle, "no"),
-    ] {
-      expect refusal.status() == 409 and refusal.text_at("error") == "not_guided"
-    }
-
-    expect names_in(head.get("{puzzle}/stalls"), "not_started") == ["ann", "bob"]
-  })
-}
-
-test "a mistake stops openings, and levels outlast any upload and a restart" {
-  with_server(() => {
-    Team { head, ann, bob, .. } = Team()
-    Lesson { puzzle, p, q, r, .. } = Lesson(head, bob)
-    for _ in 0..2 { _ = open_tip(ann, puzzle, p) }
-    _ = upload(ann, puzzle, "r1c3=1")
-    for refusal in [open_tip(ann, puzzle, p), open_tip(ann, puzzle, "none")] {
-      expect refusal.status() == 409 and refusal.text_at("error") == "mistake"
-      expect refusal.text_at("message") == ann.get("{puzzle}/feed").text_at("message")
-    }
-
-    _ = upload(ann, puzzle, "r5c5=5")
-    expect_feed(ann.get("{puzzle}/feed"), [q, r], [(0, 0), (1, 0)])
-    expect levels_of(ann, puzzle) == [0, 0] and open_tip(ann, puzzle, p).status() == 404
-
-    kill()
-    start([])
-    _ = upload(ann, puzzle, "")
-    expect levels_of(ann, puzzle) == [2, 2, 0]
-  })
-}
-
-test "an opening that's repeated with its idempotency key gets the first reply, and opens no more" {
-  with_server(() => {
-    Team { head, ann, bob, .. } = Team()
-    Lesson { puzzle, q, .. } = Lesson(head, bob)
-    repeater = ann.with_header("idempotency-key", "k")
-    first = open_tip(repeater, puzzle, q)
-    expect first.int_at("level") == 1 and open_tip(repeater, puzzle, q).body == first.body
-    expect levels_of(ann, puzzle) == [0, 0, 1]
-    expect open_tip(ann.with_header("idempotency-key", "new"), puzzle, q).int_at("level") == 2
-
-    _ = upload(ann, puzzle, "r1c3=1")
-    expect open_tip(repeater, puzzle, q).body == first.body
-  })
-}
-
-test "a first opening counts as uploading the givens, and a later one moves no time" {
-  with_server(() => {
-    Team { head, ann, bob, .. } = Team()
-    Lesson { puzzle, q, .. } = Lesson(head, bob)
-    expect open_tip(ann, puzzle, q).int_at("box") == 3
-    first = head.get("{puzzle}/stalls")
-    expect names_in(first, "solvers") == ["ann"]
-      and names_in(first, "not_started") == ["bob", "cyd"]
-    expect first.text_at("solvers.0.digits") == givens
-
-    wait(1m)
-    expect open_tip(ann, puzzle, q).int_at("level") == 2
-    opened_at = first.text_at("solvers.0.hints.0.opened_at")
-    for report in [first, head.get("{puzzle}/stalls")] {
-      for time in ["uploaded_at", "progressed_at", "hints.0.opened_at"] {
-        expect report.text_at("solvers.0.{time}") == opened_at
-      }
-    }
-
-    expect not gets_further(head, ann, puzzle, "")
-  })
-}
-
-test "a level outlasts its tip, and goes for later tips of that puzzle alone" {
-  with_server(() => {
-    Team { head, ann, bob, .. } = Team()
-    Lesson { puzzle, q, .. } = Lesson(head, bob)
-    for _ in 0..2 { _ = open_tip(ann, puzzle, q) }
-    expect bob.delete("{puzzle}/tips/{q}").status() == 204
-    expect hints_in(solver_in(head.get("{puzzle}/stalls"), "ann"))
-      == ([`{"fact":"r3c9<>2","level":2}`], 2)
-    _ = post_tip(bob, puzzle, "r1c1=5", "r3c9<>2")
-    expect levels_of(ann, puzzle) == [0, 0, 2]
-    expect levels_of(ann, Lesson(head, bob).puzzle) == [0, 0, 0]
-  })
-}
-
-test "the report shows where the team's present members needed help, even once they've solved it" {
-  with_server(() => {
-    Team { head, ann, bob, cyd } = Team()
-    Lesson { puzzle, p, q, r, p2 } = Lesson(head, bob)
-    for id in [q, p, p, p] { _ = open_tip(ann, puzzle, id) }
-    for id in [p2, q, q] { _ = open_tip(cyd, puzzle, id) }
-    _ = upload(cyd, puzzle, "r5c5=5")
-    for _ in 0..3 { _ = open_tip(cyd, puzzle, r) }
-    upload_solution(ann, puzzle)
-
-    stalls = "{puzzle}/stalls"
-    report = head.get(stalls)
-    expect hints_in(solver_in(report, "ann"))
-      == ([`{"fact":"r3c9<>2","level":1}`, `{"fact":"r5c5=5","level":3}`], 4)
-    expect hints_in(solver_in(report, "cyd"))
-      == (
-        [
-          `{"fact":"r5c5=5","level":1}`,
-          `{"fact":"r3c9<>2","level":2}`,
-          `{"fact":"r5c2=2","level":3}`,
-        ],
-        6,
-      )
-    expect hinted_facts_in(report) == ["r5c5=5 (2, 1)", "r3c9<>2 (2, 0)", "r5c2=2 (1, 1)"]
-
-    _ = set_role(head, ann, "outsider")
-    expect hinted_facts_in(head.get(stalls)) == ["r5c2=2 (1, 1)", "r3c9<>2 (1, 0)", "r5c5=5 (1, 0)"]
-    _ = set_role(head, ann, "solver")
-    expect head.get(stalls).body == report.body
-    expect delete_account(cyd).status() == 204
-    expect hinted_facts_in(head.get(stalls)) == ["r5c5=5 (1, 1)", "r3c9<>2 (1, 0)"]
-  })
-}
-
-test "with nothing opened, the report has no hints" {
-  guided = each(true, false)
-  with_server(() => {
-    head = log_in("head")
-    puzzle = Lesson(head, head, guided).puzzle
-    _ = upload(head, puzzle, "")
-    report = head.get("{puzzle}/stalls")
-    expect hints_in(solver_in(report, "head")) == ([], 0) and report.json_at("hinted_facts") == "[]"
-  })
-}
-
-// Looking back
-
-const no_hints = `{"hints":[],"hints_used":0}`
-
-// What a solver's look back shows of a Lesson's tips at each level, as `hints_in` gives it.
-const p_at_2 = `{"level":2,"box":5,"cell":"r5c5"}`
-const p_at_3 = `{"level":3,"box":5,"cell":"r5c5","fact":"r5c5=5"}`
-const q_at_1 = `{"level":1,"box":3}`
-const q_at_2 = `{"level":2,"box":3,"cell":"r3c9"}`
-const q_at_3 = `{"level":3,"box":3,"cell":"r3c9","fact":"r3c9<>2"}`
-const r_at_3 = `{"level":3,"box":4,"cell":"r5c2","fact":"r5c2=2"}`
-const q_at_1_for_coach = `{"level":1,"box":3,"cell":"r3c9","fact":"r3c9<>2"}`
-
-// Ann opens Q and then P's conclusion all the way, a minute at a time. Returns her look back.
-fn use_hints(ann: TestClient, lesson: Lesson) -> Reply {
-  Lesson { puzzle, p, q, p2, .. } = lesson
-  for id in [q, q, q, p, p2, p] {
-    expect open_tip(ann, puzzle, id).status() == 200
-    wait(1m)
-  }
-
-  hints_of(ann, puzzle)
-}
-
-test "looking back opens nothing, and isn't starting" {
-  with_server(() => {
-    Team { head, ann, bob, .. } = Team()
-    puzzle = Lesson(head, bob).puzzle
-    reply = hints_of(ann, puzzle)
-    expect reply.status() == 200 and reply.body == no_hints
-    expect names_in(head.get("{puzzle}/stalls"), "not_started") == ["ann", "bob", "cyd"]
-    expect levels_of(ann, puzzle) == [0, 0, 0]
-  })
-}
-
-test "looking back lists each opened conclusion once, as the report does" {
-  with_server(() => {
-    Team { head, ann, bob, .. } = Team()
-    lesson = Lesson(head, bob)
-    used = use_hints(ann, lesson)
-    expect hints_in(used) == ([q_at_3, p_at_3], 6)
-    report = head.get("{lesson.puzzle}/stalls")
-    expect hints_in(solver_in(report, "ann"))
-      == ([`{"fact":"r3c9<>2","level":3}`, `{"fact":"r5c5=5","level":3}`], 6)
-    for time in ["hints.0.opened_at", "hints.1.opened_at"] {
-      expect used.text_at(time) == report.text_at("solvers.0.{time}")
-    }
-
-    expect open_tip(ann, lesson.puzzle, lesson.p).status() == 200
-    expect hints_of(ann, lesson.puzzle).body == used.body
-  })
-}
-
-test "everyone looks back at just their own hints, for just that puzzle" {
-  with_server(() => {
-    Team { head, ann, bob, cyd } = Team()
-    lesson = Lesson(head, bob)
-    (puzzle, used) = (lesson.puzzle, use_hints(ann, lesson))
-    _ = upload(cyd, puzzle, "r5c5=5")
-    for _ in 0..3 { _ = open_tip(cyd, puzzle, lesson.r) }
-    expect hints_in(hints_of(cyd, puzzle)) == ([r_at_3], 3)
-    expect hints_of(ann, puzzle).body == used.body
-    for other in [bob, head] { expect hints_of(other, puzzle).body == no_hints }
-    for guided in [true, false] {
-      expect hints_of(ann, Lesson(head, bob, guided).puzzle).body == no_hints
-    }
-  })
-}
-
-test "a look back is the same after a mistake, the solution, a tip's removal and a restart" {
-  with_server(() => {
-    Team { head, ann, bob, .. } = Team()
-    lesson = Lesson(head, bob)
-    (puzzle, used) = (lesson.puzzle, use_hints(ann, lesson))
-    expect upload(ann, puzzle, "r1c3=1").text_at("status") == "mistake"
-    expect hints_of(ann, puzzle).body == used.body
-
-    upload_solution(ann, puzzle)
-    expect ann.get("{puzzle}/feed").int_at("total") == 0
-    expect bob.delete("{puzzle}/tips/{lesson.q}").status() == 204
-    kill()
-    start([])
-    expect hints_of(ann, puzzle).body == used.body
-  })
-}
-
-test "looking back is refused as the feed is, for a role or an unknown puzzle" {
-  with_server(() => {
-    Team { head, ann, bob, .. } = Team()
-    lesson = Lesson(head, bob)
-    (puzzle, used) = (lesson.puzzle, use_hints(ann, lesson))
-    for (caller, path, status) in [
-      (sign_up("zed"), puzzle, 403),
-      (anonymous(), puzzle, 401),
-      (ann, "/puzzles/none", 404),
-    ] {
-      refusal = hints_of(caller, path)
-      expect refusal.status() == status and refusal.body == caller.get("{path}/feed").body
-    }
-
-    _ = set_role(head, ann, "outsider")
-    expect hints_of(ann, puzzle).status() == 403
-    _ = set_role(head, ann, "solver")
-    expect hints_of(ann, puzzle).body == used.body
-    expect head.delete(puzzle).status() == 204
-    expect hints_of(ann, puzzle).status() == 404
-  })
-}
-
-test "looking back shows a solver each hint's box, its cell from level 2, and its fact at 3" {
-  with_server(() => {
-    Team { head, ann, bob, .. } = Team()
-    Lesson { puzzle, p, q, .. } = Lesson(head, bob)
-    for id in [q, p, p] { _ = open_tip(ann, puzzle, id) }
-    expect hints_in(hints_of(ann, puzzle)) == ([q_at_1, p_at_2], 3)
-
-    _ = open_tip(ann, puzzle, p)
-    used = hints_of(ann, puzzle)
-    expect hints_in(used) == ([q_at_1, p_at_3], 4)
-    expect used.text_at("hints.0.opened_at")
-      == head.get("{puzzle}/stalls").text_at("solvers.0.hints.0.opened_at")
-
-    upload_solution(ann, puzzle)
-    expect bob.delete("{puzzle}/tips/{q}").status() == 204
-    expect hints_of(ann, puzzle).body == used.body
-  })
-}
-
-test "a coach looks back at a hint's box, cell and fact, and the report has just its fact" {
-  with_server(() => {
-    Team { head, bob, .. } = Team()
-    Lesson { puzzle, q, .. } = Lesson(head, bob)
-    _ = open_tip(head, puzzle, q)
-    expect hints_in(hints_of(head, puzzle)) == ([q_at_1_for_coach], 1)
-    reported = head.get("{puzzle}/stalls").json_at("solvers.0.hints.0")
-    expect field_names(reported) == "fact level opened_at"
-  })
-}
-
-test "a covered fact is hidden from its tip's author, and shown to a coach while they are one" {
-  with_server(() => {
-    Team { head, bob, .. } = Team()
-    Lesson { puzzle, q, .. } = Lesson(head, bob)
-    _ = open_tip(bob, puzzle, q)
-    for (role, entry) in [("coach", q_at_1_for_coach), ("solver", q_at_1)] {
-      _ = set_role(head, bob, role)
-      expect hints_in(hints_of(bob, puzzle)) == ([entry], 1)
-    }
-  })
-}
 
 // Secrets
 
