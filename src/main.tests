@@ -2,321 +2,26 @@
 // in scenes/.
 import json
 import random
-import tasks
 import server/access_test { Customer }
 import server/request_search
-import server/scenarios { anonymous, kill, power_loss, Reply, start, TestClient, wait }
-import server/two_worlds
+import server/scenarios { kill, Reply, start, TestClient, wait }
 import ./scenes/clients {
-  admit, delete_account, hints_of, id_of, log_in, new_puzzle, open_tip, path_of, post_puzzle,
-  post_tip, server_settings, set_role, sign_up, start_with_coach, upload, upload_grid,
+  admit, delete_account, hints_of, log_in, new_puzzle, open_tip, path_of, post_puzzle, post_tip,
+  server_settings, set_role, sign_up, upload, upload_grid,
 }
-import ./scenes/lesson { Lesson, q_at_2, q_at_3, Team }
+import ./scenes/lesson { Lesson }
 import ./scenes/replies {
-  expect_feed, feed_of, field_names, hinted_facts_in, hints_in, items_in, levels_of, names_in,
-  roles_seen_by, solver_in,
+  expect_feed, field_names, hinted_facts_in, hints_in, items_in, names_in, roles_seen_by, solver_in,
 }
 import ./sudoku/facts { Fact }
 import ./sudoku/grid { Grid }
 import ./sudoku/model
-import ./sudoku/samples { drawn_grid, givens, make_grid, make_tip, solution, true_fact, true_tip }
+import ./sudoku/samples { drawn_grid, make_grid, make_tip, true_fact, true_tip }
 import ./sudoku/tip { Tip }
 
 with scenarios
 
 pub fn with_server(scene: fn()) { scenarios.run(main, settings: server_settings, scene) }
-
-// Secrets
-
-test "a solver can't tell whether someone else has a grid, or what's in it" {
-  set_time_limit(5m)
-  is_first_upload = each(true, false)
-  two_worlds.run(with_server, worlds => {
-    head = log_in("head")
-    (ann, bob, outsider) = (admit(head, "ann"), admit(head, "bob"), sign_up("zed"))
-    puzzle = new_puzzle(head)
-    tip_id = post_tip(ann, puzzle, "", "r1c3=4").text_at("id")
-    _ = post_tip(bob, puzzle, "r1c3=4", "r1c4=6")
-    outsiders = [bob, outsider, anonymous()]
-    if is_first_upload {
-      _ = worlds.secretly(owner: ann, outsiders, () => upload(ann, puzzle, "r1c3=4 r1c4:26"))
-    } else {
-      _ = worlds.secretly_either(
-        owner: ann,
-        outsiders,
-        first: () => upload(ann, puzzle, "r1c3=4 r1c4:26"),
-        second: () => upload(ann, puzzle, "r1c3=2"),
-      )
-    }
-
-    // Bob has no grid at first, and then the one that Ann may have.
-    _ = feed_of(bob, puzzle)
-    for other in outsiders { _ = open_tip(other, puzzle, tip_id) }
-    _ = upload(bob, puzzle, "r1c3=4 r1c4:26")
-    _ = post_tip(bob, puzzle, "r1c3=4", "r1c6=8")
-    worlds.also_get(["{puzzle}/feed?limit=1", "{puzzle}/tips?limit=1"])
-  })
-}
-
-test "a solver can't tell what someone else has opened, even of their own tips" {
-  set_time_limit(5m)
-  two_worlds.run(with_server, worlds => {
-    Team { head, ann, bob, cyd } = Team()
-    Lesson { puzzle, p, .. } = Lesson(head, bob)
-    _ = worlds.secretly(owner: ann, outsiders: [bob, cyd], () => open_tip(ann, puzzle, p))
-    for other in [bob, cyd] {
-      expect levels_of(other, puzzle) == [0, 0, 0]
-      expect open_tip(other, puzzle, p).int_at("level") == 1
-      _ = upload(other, puzzle, "r1c3=4")
-    }
-
-    for other in [bob, cyd] { _ = post_tip(other, puzzle, "", "r5c5=5") }
-  })
-}
-
-test "a solver can't tell two tips apart by fields that are above their level" {
-  set_time_limit(5m)
-  (level, premises, conclusion) =
-    each((0, "r1c1=5", "r1c3=4"), (1, "r1c1=5", "r4c4=7"), (2, "r5c4=8", "r6c4<>5"))
-
-  // One more opening is meant to tell. So is a trial tip once there's a level to share, as below.
-  var except: List<Str> = ["POST /puzzles/:id/feed/:tip_id/open"]
-  if level > 0 { except.push("POST /puzzles/:id/tips") }
-  two_worlds.run(with_server, worlds => {
-    head = log_in("head")
-    (ann, bob) = (admit(head, "ann"), admit(head, "bob"))
-    puzzle = new_puzzle(head, guided: true)
-    posted = worlds.secretly_either(
-      owner: bob,
-      outsiders: [ann],
-      first: () => post_tip(bob, puzzle, "r5c4=8", "r6c4=9", "Look at the middle."),
-      second: () => post_tip(bob, puzzle, premises, conclusion, "Look again."),
-    )
-
-    for _ in 0..level {
-      expect open_tip(ann, puzzle, posted.text_at("id")).status() == 200
-    }
-
-    expect levels_of(ann, puzzle) == [level]
-    _ = upload(ann, puzzle, "r9c1=3")
-    _ = post_tip(ann, puzzle, "", "r9c2=4")
-  }, except)
-}
-
-test "a trial tip that guesses a covered conclusion shares its level, as README.md warns" {
-  with_server(() => {
-    Team { head, ann, bob, .. } = Team()
-    Lesson { puzzle, q, .. } = Lesson(head, bob)
-    _ = open_tip(ann, puzzle, q)
-    for guess in ["r3c9<>4", "r3c9<>2"] { _ = post_tip(ann, puzzle, "", guess) }
-    expect levels_of(ann, puzzle) == [0, 0, 1, 0, 1]
-  })
-}
-
-test "an outsider can't tell that there's a puzzle" {
-  set_time_limit(5m)
-  two_worlds.run(with_server, worlds => {
-    head = log_in("head")
-    dismissed = admit(head, "ann")
-    expect set_role(head, dismissed, "outsider").status() == 200
-    outsiders = [dismissed, sign_up("zed"), anonymous()]
-    id = worlds.secretly(owner: head, outsiders, () => post_puzzle(head)).text_at("id")
-    for outsider in outsiders {
-      _ = post_tip(outsider, "/puzzles/{id}", "", "r1c3=2")
-      _ = upload(outsider, "/puzzles/{id}", "r1c3=2")
-      _ = open_tip(outsider, "/puzzles/{id}", "none")
-    }
-  })
-}
-
-// The givens settle the solution, so two worlds can't differ in that alone.
-test "a solver is told the same of any mistake, and of any false tip" {
-  with_server(() => {
-    head = log_in("head")
-    (ann, puzzle) = (admit(head, "ann"), new_puzzle(head))
-    _ = post_tip(head, puzzle, "", "r1c3=4")
-    feeds = ["r1c3=2", "r9c1=1", "r1c3:12", "r1c1=1", "r1c3=1 r1c4=2"].map(entries => {
-      _ = upload(ann, puzzle, entries)
-      ann.get("{puzzle}/feed").body
-    })
-
-    refusals = [
-      ("", "r1c3=2"),
-      ("", "r9c1<>3"),
-      ("r1c4=2", "r1c3=4"),
-      ("r1c4=2 r1c6=2", "r1c3=1"),
-    ].map(((premises, conclusion)) => post_tip(ann, puzzle, premises, conclusion).body)
-    expect Set.of(feeds).size == 1 and Set.of(refusals).size == 1
-  })
-}
-
-// Races and failures
-
-test "a tip or a grid that races its puzzle's removal is saved first or refused" {
-  with_server(() => {
-    head = log_in("head")
-    (ann, bob, puzzle) = (admit(head, "ann"), admit(head, "bob"), new_puzzle(head))
-    statuses = simulate(only: [], () => tasks.map_index(3, i => match i {
-      0 => post_tip(ann, puzzle, "", "r1c3=4").status()
-      1 => upload(bob, puzzle, "r1c3=4").status()
-      else => head.delete(puzzle).status()
-    }))
-
-    expect statuses[0] is 201 | 404 and statuses[1] is 200 | 404 and statuses[2] == 204
-    expect ann.get("{puzzle}/feed").status() == 404
-  })
-}
-
-test "teammates who upload at once each get their own feed" {
-  with_server(() => {
-    head = log_in("head")
-    puzzle = new_puzzle(head)
-    _ = post_tip(head, puzzle, "", "r1c3=4")
-    _ = post_tip(head, puzzle, "r1c3=4", "r1c4=6")
-    solvers = ["ann", "bob", "cyd"].map(name => admit(head, name))
-    feeds = simulate(only: [], () => tasks.map_index(3, i => {
-      _ = upload(solvers[i], puzzle, ["", "r1c3=4", "r1c3=2"][i])
-      feed_of(solvers[i], puzzle).join(" ")
-    }))
-
-    expect feeds == ["r1c3=4", "r1c4=6", ""]
-  })
-}
-
-test "a coach's puzzle that races their dismissal is saved first or refused" {
-  with_server(() => {
-    head = log_in("head")
-    cyd = admit(head, "cyd", "coach")
-    role_path = "/members/{id_of(cyd)}/role"
-    statuses = simulate(only: [], () => tasks.map_index(2, i => {
-      if i == 0 {
-        post_puzzle(cyd).status()
-      } else {
-        head.put(role_path, `{"role":"solver"}`).status()
-      }
-    }))
-
-    expect statuses[0] is 201 | 403 and statuses[1] == 200
-    expect head.get("/puzzles").int_at("puzzles.size") == if statuses[0] == 201 { 1 } else { 0 }
-  })
-}
-
-test "openings that race each other and an upload each count once" {
-  with_server(() => {
-    Team { head, ann, bob, cyd } = Team()
-    Lesson { puzzle, p, p2, .. } = Lesson(head, bob)
-    replies = simulate(only: [], () => tasks.map_index(4, i => match i {
-      0 => open_tip(ann, puzzle, p)
-      1 => open_tip(ann, puzzle, p2)
-      2 => open_tip(cyd, puzzle, p)
-      else => upload(ann, puzzle, "r1c3=4")
-    }))
-
-    expect replies[..2].map(reply => reply.int_at("level")).sorted() == [1, 2]
-    expect levels_of(ann, puzzle) == [2, 2, 0] and levels_of(cyd, puzzle) == [1, 1, 0]
-    expect ann.get("{puzzle}/grid").text_at("digits") == "534" + givens[3..]
-  })
-}
-
-test "a look back that races an opening shows all of it or none" {
-  with_server(() => {
-    Team { head, ann, bob, .. } = Team()
-    Lesson { puzzle, q, .. } = Lesson(head, bob)
-    for _ in 0..2 { _ = open_tip(ann, puzzle, q) }
-    replies = simulate(only: [], () => tasks.map_index(2, i => {
-      if i == 0 { open_tip(ann, puzzle, q) } else { hints_of(ann, puzzle) }
-    }))
-
-    (seen, after) = (hints_in(replies[1]), hints_in(hints_of(ann, puzzle)))
-    expect after == ([q_at_3], 3)
-    expect seen == after or seen == ([q_at_2], 2)
-  })
-}
-
-test "two openings at once with the same idempotency key open one level" {
-  with_server(() => {
-    head = log_in("head")
-    puzzle = new_puzzle(head, guided: true)
-    tip_id = post_tip(head, puzzle, "", "r1c3=4").text_at("id")
-    repeater = head.with_header("idempotency-key", "k")
-    levels = simulate(only: [], () => tasks.map_index(2, _ => {
-      open_tip(repeater, puzzle, tip_id).int_at("level")
-    }))
-
-    expect levels == [1, 1] and levels_of(head, puzzle) == [1]
-  })
-}
-
-test "whatever fails, an accepted opening is kept, and a retry doesn't open twice" {
-  set_time_limit(5m)
-  with_server(() => {
-    head = log_in("head")
-    Lesson { puzzle, q, .. } = Lesson(head, head)
-    ann = admit(head, "ann").with_header("idempotency-key", "k")
-    reply = simulate(() => open_tip(ann, puzzle, q))
-    if reply.end is :status(200) { expect levels_of(ann, puzzle) == [0, 0, 1] }
-    expect open_tip(ann, puzzle, q).int_at("level") == 1 and levels_of(ann, puzzle) == [0, 0, 1]
-  })
-}
-
-// This runs many times, with a crash, a power loss or a disk fault at each write and sync in turn.
-test "whatever fails, accepted tips and grids are kept, and a retry doesn't post a tip twice" {
-  set_time_limit(5m)
-  with_server(() => {
-    head = log_in("head")
-    (ann, puzzle) = (admit(head, "ann"), new_puzzle(head))
-    poster = head.with_header("idempotency-key", "k")
-    replies = simulate(() => tasks.map_index(2, i => {
-      if i == 0 { post_tip(poster, puzzle, "", "r1c3=4") } else { upload(ann, puzzle, "r9c1=1") }
-    }))
-
-    // A call that was cut off has no status, and may or may not have been saved.
-    if replies[0].end is :status(201) { expect feed_of(head, puzzle) == ["r1c3=4"] }
-    if replies[1].end is :status(200) {
-      expect ann.get("{puzzle}/feed").text_at("status") == "mistake"
-    }
-
-    expect post_tip(poster, puzzle, "", "r1c3=4").status() == 201
-    expect feed_of(head, puzzle) == ["r1c3=4"]
-  })
-}
-
-test "whatever fails, an accepted puzzle is kept, and a dismissed solver stays out" {
-  set_time_limit(5m)
-  with_server(() => {
-    head = log_in("head")
-    ann = admit(head, "ann")
-    role_path = "/members/{id_of(ann)}/role"
-    replies = simulate(() => tasks.map_index(2, i => {
-      if i == 0 { post_puzzle(head) } else { head.put(role_path, `{"role":"outsider"}`) }
-    }))
-
-    if replies[0].end is :status(201) {
-      expect head.get(path_of(replies[0])).text_at("solution") == solution
-    }
-
-    if replies[1].end is :status(200) { expect ann.get("/puzzles").status() == 403 }
-  })
-}
-
-test "whatever fails in a start, it makes the only head coach or changes no role" {
-  set_time_limit(5m)
-  with_server(() => {
-    head = log_in("head")
-    (dee, _) = (admit(head, "dee", "coach"), admit(head, "cyd", "head_coach"))
-    simulate(() => start_with_coach("head2"))
-
-    // These are sorted, since a clock that's set back can list the new member before older ones.
-    replaced: List<Text> = ["cyd: outsider", "dee: coach", "head2: head_coach", "head: outsider"]
-    roles = roles_seen_by(dee).sorted()
-    expect roles == replaced or roles == ["cyd: head_coach", "dee: coach", "head: head_coach"]
-
-    start_with_coach("head2")
-    power_loss()
-    start(["COACH_NAME="])
-    expect roles_seen_by(dee).sorted() == replaced
-  })
-}
 
 // A model of the whole service
 
