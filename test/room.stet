@@ -4,21 +4,13 @@ import exec
 import json
 import tasks
 import web
-import ./served { givens, post_puzzle, sign_up_team, solver_count, start }
+import ./served { givens, post_puzzle, send, sign_up_team, solver_count, start }
 
 data Load { memory: Setting, puzzles: Size, tips_per_puzzle: Size, premises: Size, text: Text }
 
-// The server keeps its reply to a request that has a key, so this takes the most room.
-fn save(client: web.Client, method: Str, path: Url, body: Str, key: Str) {
-  _ = client.request(path, web.Request {
-    method,
-    headers: [("idempotency-key", key)],
-    body: :bytes("application/json", body.bytes),
-  })
-}
-
 // Every tip is usable, which makes a feed as large as it can be. Every solver has a grid for every
-// puzzle, with all of its empty cells penciled.
+// puzzle, with all of its empty cells penciled. Each request has a key, since the server then keeps
+// its reply, which takes the most room.
 fn fill(solvers: [web.Client], puzzle_ids: [Text], load: Load) {
   tip = json.object()
     .put("premises", List.filled(load.premises, Text("r1c1<>1")))
@@ -36,9 +28,9 @@ fn fill(solvers: [web.Client], puzzle_ids: [Text], load: Load) {
   _ = tasks.map_index(
     solver_count,
     who => for id in puzzle_ids {
-      save(solvers[who], "PUT", "/puzzles/{id}/grid", grid, key: id)
+      _ = send(solvers[who], "PUT", "/puzzles/{id}/grid", grid, key: id)
       for at in who..load.tips_per_puzzle by solver_count {
-        save(solvers[who], "POST", "/puzzles/{id}/tips", tip, key: "{id}-{at}")
+        _ = send(solvers[who], "POST", "/puzzles/{id}/tips", tip, key: "{id}-{at}")
       }
     },
   )

@@ -28,8 +28,16 @@ pub fn start(more_settings: [exec.EnvVar] = []) -> exec.Child {
   server
 }
 
-pub fn send(client: web.Client, method: Str, path: Url, body: Str = "") -> json.Doc {
-  request = web.Request { method, body: :bytes("application/json", body.bytes) }
+// `key` is the request's `idempotency-key`.
+pub fn send(
+  client: web.Client,
+  method: Str,
+  path: Url,
+  body: Str = "",
+  key: Str? = none,
+) -> json.Doc {
+  headers: List<(Str, Str)> = if key is some(value) { [("idempotency-key", value)] } else { [] }
+  request = web.Request { method, headers, body: :bytes("application/json", body.bytes) }
   json.parse(client.request(path, request).body)
 }
 
