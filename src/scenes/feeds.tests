@@ -1,7 +1,7 @@
 // Which tips a feed has, and in what order.
 import server/scenarios
 import ../main { with_server }
-import ./clients { admit, log_in, new_puzzle, post_tip, upload }
+import ./clients { admit, log_in, new_puzzle, post_tip, upload, upload_solution }
 import ./replies { expect_feed, feed_of }
 
 with scenarios
@@ -31,6 +31,28 @@ test "a reader with a mistake is told so, and gets no tips until it's mended" {
     expect feed.int_at("total") == 0 and feed.int_at("tips.size") == 0
     _ = upload(ann, puzzle, "r9c1=3")
     expect feed_of(ann, puzzle) == ["r1c3=4"]
+  })
+}
+
+test "a feed's message goes by the grid and the whole feed, and not by the page" {
+  with_server(() => {
+    head = log_in("head")
+    (ann, bob, puzzle) = (admit(head, "ann"), admit(head, "bob"), new_puzzle(head))
+    feed = "{puzzle}/feed"
+    expect ann.get(feed).text_at("message") == "No tip fits your grid yet."
+
+    _ = post_tip(bob, puzzle, "", "r1c3=4")
+    past_the_end = ann.get("{feed}?offset=9")
+    expect past_the_end.json_at("tips") == "[]"
+    for page in [ann.get(feed), past_the_end] {
+      expect page.text_at("message") == "You're ready for these tips."
+    }
+
+    _ = upload(ann, puzzle, "r1c3=1")
+    expect ann.get(feed).text_at("message")
+      == "Your grid has a mistake. Mend it and upload it again to get more tips."
+    upload_solution(ann, puzzle)
+    expect ann.get(feed).text_at("message") == "You've solved this puzzle."
   })
 }
 

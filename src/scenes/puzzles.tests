@@ -2,7 +2,10 @@
 import server/scenarios { anonymous, kill, start }
 import ../main { with_server }
 import ../sudoku/samples { givens, solution }
-import ./clients { admit, log_in, new_puzzle, post_puzzle, post_tip, puzzle_body, sign_up, upload }
+import ./clients {
+  admit, log_in, new_puzzle, path_of, post_puzzle, post_tip, puzzle_body, sign_up, upload,
+}
+import ./replies { field_names }
 
 with scenarios
 
@@ -11,6 +14,17 @@ test "only a coach posts a puzzle" {
     expect post_puzzle(log_in("head")).text_at("givens") == givens
     expect post_puzzle(sign_up("ann")).status() == 403
     expect post_puzzle(anonymous()).status() == 401
+  })
+}
+
+test "the reply to posting a puzzle leaves out the solution, which a coach gets by reading it" {
+  with_server(() => {
+    head = log_in("head")
+    posted = post_puzzle(head)
+    expect posted.status() == 201 and field_names(posted.body) == "id title givens posted_at guided"
+    shown = head.get(path_of(posted))
+    expect shown.text_at("solution") == solution
+    expect shown.body.replace(",\"solution\":\"{solution}\"", "") == posted.body
   })
 }
 

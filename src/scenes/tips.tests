@@ -36,6 +36,17 @@ test "only its author and the coaches can list or remove a tip" {
   })
 }
 
+test "a tip is removed once, and only by its own puzzle's path" {
+  with_server(() => {
+    head = log_in("head")
+    (ann, puzzle, other_puzzle) = (admit(head, "ann"), new_puzzle(head), new_puzzle(head))
+    id = post_tip(ann, puzzle, "", "r1c3=4").text_at("id")
+    expect ann.delete("{other_puzzle}/tips/{id}").status() == 404
+    expect ann.delete("{puzzle}/tips/{id}").status() == 204
+    expect ann.delete("{puzzle}/tips/{id}").status() == 404
+  })
+}
+
 test "a tip outlasts its author's account, without their name" {
   with_server(() => {
     head = log_in("head")
