@@ -5,7 +5,7 @@ import ../sudoku/samples { givens, solution }
 import ./clients {
   admit, log_in, new_puzzle, path_of, post_puzzle, post_tip, puzzle_body, sign_up, upload,
 }
-import ./replies { field_names }
+import ./replies { expect_bad_field, field_names, texts_in }
 
 with scenarios
 
@@ -54,6 +54,16 @@ test "a flawed puzzle is refused" {
   })
 }
 
+test "a title has 1 to 200 characters" {
+  with_server(() => {
+    head = log_in("head")
+    expect post_puzzle(head, "é".repeat(200)).status() == 201
+    for size in [0, 201] {
+      expect_bad_field(post_puzzle(head, "é".repeat(size)), "title")
+    }
+  })
+}
+
 test "teammates see the puzzles, newest first, and only coaches see the solutions" {
   with_server(() => {
     head = log_in("head")
@@ -65,6 +75,29 @@ test "teammates see the puzzles, newest first, and only coaches see the solution
       expect ann.get(path).contains(givens) and not ann.get(path).contains(solution)
       expect head.get(path).contains(solution)
       expect outsider.get(path).status() == 403
+    }
+  })
+}
+
+test "the puzzles come a page at a time" {
+  with_server(() => {
+    head = log_in("head")
+    ann = admit(head, "ann")
+    for title in ["A", "B", "C"] { _ = post_puzzle(head, title) }
+    first = ann.get("/puzzles?limit=2")
+    second = ann.get("/puzzles?limit=2&from={first.text_at("next")}")
+    expect texts_in(first, "puzzles", "title") == ["C", "B"]
+    expect texts_in(second, "puzzles", "title") == ["A"] and second.json_at("next") == "null"
+  })
+}
+
+test "a page of puzzles, tips or a feed has a limit of 1 to 200" {
+  with_server(() => {
+    head = log_in("head")
+    (ann, puzzle) = (admit(head, "ann"), new_puzzle(head))
+    for list in ["/puzzles", "{puzzle}/tips", "{puzzle}/feed"] {
+      expect [0, 1, 200, 201].map(limit => ann.get("{list}?limit={limit}").status())
+        == [400, 200, 200, 400]
     }
   })
 }

@@ -21,6 +21,10 @@ pub fn field_names(object: Str) -> Text {
   json.decode<Map<Text, json.RawJson>>(object).keys().join(" ")
 }
 
+pub fn expect_bad_field(refusal: Reply, field: Str) {
+  expect refusal.status() == 400 and refusal.text_at("field") == field
+}
+
 // Each member, as in "ann: solver", in the order that they joined.
 pub fn roles_seen_by(coach: TestClient) -> List<Text> {
   items_in(coach.get("/members"), "members")
