@@ -2,6 +2,7 @@
 import ./cells { are_peers, Cell, Digit }
 import ./facts { Fact }
 import ./following { follow, writing_adds_what_is_implied }
+import ./gap { Gap }
 import ./grid { Grid, Status }
 import ./known { Known }
 import ./puzzle { Puzzle }
@@ -186,13 +187,13 @@ fn rank_usable(grid: Grid, tips: [Tip]) -> List<Entry> {
     if not gap.is_ready() { continue }
     step = gap.conclusion
     if not counts.has(step) {
-      opened = conclusions_opened_by(step, gaps)
+      unlocked = conclusions_unlocked_by(step, gaps)
       prove every i in 0..tips.size {
-        gaps[i].is_closed_by(step) == is_unlocked(tips[i], grid, step)
+        gaps[i].is_unlocked_by(step) == is_unlocked(tips[i], grid, step)
       }
 
-      proof same_facts_count_the_same(opened.keys(), unlocked_conclusions(tips, grid, step))
-      counts[step] = opened.size
+      proof same_facts_count_the_same(unlocked.keys(), unlocked_conclusions(tips, grid, step))
+      counts[step] = unlocked.size
     }
 
     entries.push(Entry { at, unlocks: counts[step] })
@@ -202,41 +203,10 @@ fn rank_usable(grid: Grid, tips: [Tip]) -> List<Entry> {
   entries
 }
 
-fn conclusions_opened_by(step: Fact, gaps: [Gap]) -> Set<Fact> {
+fn conclusions_unlocked_by(step: Fact, gaps: [Gap]) -> Set<Fact> {
   claim every fact: Fact {
-    result.has(fact) == any gap in gaps { gap.is_closed_by(step) and gap.conclusion == fact }
+    result.has(fact) == any gap in gaps { gap.is_unlocked_by(step) and gap.conclusion == fact }
   }
 
-  Set.of(gaps.filter_map(gap => if gap.is_closed_by(step) { gap.conclusion } else { none }))
-}
-
-// What stands between a grid and a tip: the premises that it lacks, or a conclusion that it has.
-pub data Gap { missing: List<Fact>, conclusion: Fact, is_spent: Bool }
-
-pub fn Gap.new(tip: Tip, known: Known) -> Gap {
-  Gap {
-    missing: tip.premises.filter(premise => not known.has(premise)),
-    conclusion: tip.conclusion,
-    is_spent: known.has(tip.conclusion),
-  }
-}
-
-pub fn Gap.is_ready(self) -> Bool { not @is_spent and @missing.is_empty() }
-
-fn Gap.is_closed_by(self, step: Fact) -> Bool {
-  not @is_spent
-    and not @missing.is_empty()
-    and @missing.all(premise => step.implies(premise))
-    and not step.implies(@conclusion)
-}
-
-// Returns the missing premise whose writing in would make the tip usable. There can't be two.
-pub fn Gap.closing_premise(self) -> Fact? {
-  claim every fact: Fact {
-    (result == fact) == (@missing.has(fact) and @is_closed_by(fact))
-  }
-
-  // Only a placed digit supplies other facts, and no other fact supplies it.
-  step = try (@missing.first_where(premise => premise.kind is :placed) else @missing.first())
-  if @is_closed_by(step) { step } else { none }
+  Set.of(gaps.filter_map(gap => if gap.is_unlocked_by(step) { gap.conclusion } else { none }))
 }

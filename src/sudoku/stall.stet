@@ -2,7 +2,8 @@
 import ./attempt { Attempt }
 import ./cells { Cell, CellName }
 import ./facts { Fact }
-import ./feed { Gap, is_unlocked }
+import ./feed { is_unlocked }
+import ./gap { Gap }
 import ./grid { Grid, Status }
 import ./known { Known }
 import ./puzzle { Puzzle }
@@ -52,7 +53,7 @@ pub fn Standing.new(puzzle: Puzzle, tips: [Tip], attempt: Attempt, is_idle: Bool
 
       gap = Gap(tip, known)
       if gap.is_ready() { usable_tips += 1 }
-      if gap.closing_premise() is some(fact) { missing_facts.add(fact) }
+      if unlocking_premise(gap) is some(fact) { missing_facts.add(fact) }
     }
   }
 
@@ -66,6 +67,17 @@ pub fn Standing.new(puzzle: Puzzle, tips: [Tip], attempt: Attempt, is_idle: Bool
     open_cells: names.filter(name => grid.squares[name.cell] is not :filled(_)),
     missing_facts,
   }
+}
+
+// Returns the missing premise whose writing in would make the tip usable. There can't be two.
+fn unlocking_premise(gap: Gap) -> Fact? {
+  claim every fact: Fact {
+    (result == fact) == (gap.missing.has(fact) and gap.is_unlocked_by(fact))
+  }
+
+  // Only a placed digit supplies other facts, and no other fact supplies it.
+  step = try (gap.missing.first_where(premise => premise.kind is :placed) else gap.missing.first())
+  if gap.is_unlocked_by(step) { step } else { none }
 }
 
 // Counts how many of the stalled solvers have each item, with the commonest first.
