@@ -30,7 +30,7 @@ expect Role.solver.rank == 1
 fn is_coach(teammate: Teammate) -> Bool { teammate.caller.role >= Role.coach.rank }
 
 // Reads any row. It's private, so that each function below decides what its caller gets of one.
-fn open<T>(stored: Private<T>) -> read T {
+fn read_row<T>(stored: Private<T>) -> read T {
   claim never panics
 
   stored.read(private_rows.read_as(stored.owner)) else panic("a row's owner can read it")
@@ -48,7 +48,7 @@ pub data VisiblePuzzle {
 pub fn read_puzzle(reader: Teammate, stored: Private<PostedPuzzle>) -> VisiblePuzzle {
   claim (result.solution is not none) == (reader.caller.role >= Role.coach.rank)
 
-  PostedPuzzle { title, puzzle, posted_at, guided } = open(stored)
+  PostedPuzzle { title, puzzle, posted_at, guided } = read_row(stored)
   solution = if is_coach(reader) { some(puzzle.solved()) } else { none }
   VisiblePuzzle { title, givens: puzzle.givens, solution, posted_at, guided }
 }
@@ -62,12 +62,12 @@ pub fn puzzle_for(state: State, reader: Teammate, id: Str) -> VisiblePuzzle {
 
 fn find_puzzle(state: State, id: Str) -> Puzzle {
   claim if state.puzzles.row(id) is some(stored) {
-    succeeds and result == open(stored).puzzle
+    succeeds and result == read_row(stored).puzzle
   } else {
     fails
   }
 
-  open(error.found(state.puzzles.get(id))).puzzle
+  read_row(error.found(state.puzzles.get(id))).puzzle
 }
 
 type TipRow = ((Text, Text), Private<PostedTip>)
@@ -113,7 +113,7 @@ fn find_tips(state: State, puzzle_id: Str) -> List<TipRow> {
 pub fn agrees_with_solution(state: State, puzzle_id: Str, tip: Tip) -> Bool {
   claim fails == (state.puzzles.row(puzzle_id) is none)
   claim if state.puzzles.row(puzzle_id) is some(posted) {
-    succeeds and result == tip.agrees_with(open(posted).puzzle)
+    succeeds and result == tip.agrees_with(read_row(posted).puzzle)
   }
 
   tip.agrees_with(find_puzzle(state, puzzle_id))
@@ -128,25 +128,25 @@ pub fn read_tip(reader: Teammate, stored: Private<PostedTip>) -> PostedTip? {
   claim (result is not none)
     == (stored.owner == reader.caller.id or reader.caller.role >= Role.coach.rank)
 
-  if manages_tip(reader, stored) { open(stored) } else { none }
+  if manages_tip(reader, stored) { read_row(stored) } else { none }
 }
 
 // Someone who hasn't uploaded a grid has just the givens.
 pub fn own_grid(state: State, reader: Teammate, puzzle_id: Str) -> (Grid, Status) {
   claim fails == (state.puzzles.row(puzzle_id) is none)
   claim if state.puzzles.row(puzzle_id) is some(posted) {
-    puzzle = open(posted).puzzle
+    puzzle = read_row(posted).puzzle
     succeeds
       and result.1 == result.0.status(puzzle)
       and result.0 == match state.grids.row((puzzle_id, reader.caller.id)) {
-        some(uploaded) => open(uploaded).grid
+        some(uploaded) => read_row(uploaded).grid
         none => Grid.of_givens(puzzle.givens)
       }
   }
 
   puzzle = find_puzzle(state, puzzle_id)
   grid = match state.grids.get((puzzle_id, reader.caller.id)) {
-    some(stored) => open(stored).grid
+    some(stored) => read_row(stored).grid
     none => Grid.of_givens(puzzle.givens)
   }
 
@@ -154,7 +154,7 @@ pub fn own_grid(state: State, reader: Teammate, puzzle_id: Str) -> (Grid, Status
 }
 
 fn find_attempt(state: State, puzzle_id: Str, member_id: Str) -> Attempt? {
-  open(try state.grids.get((puzzle_id, member_id)))
+  read_row(try state.grids.get((puzzle_id, member_id)))
 }
 
 // Returns the row to save for an upload. It's private even from its owner, since its hints name
@@ -170,11 +170,11 @@ fn find_hints(state: State, puzzle_id: Str, member_id: Str) -> Hints {
 
 pub spec fn level_for(state: State, puzzle_id: Str, member_id: Str, conclusion: Fact) -> Int {
   stored = state.grids.row((puzzle_id, member_id)) else return 0
-  open(stored).hints.by_conclusion.get(conclusion)?.level else 0
+  read_row(stored).hints.by_conclusion.get(conclusion)?.level else 0
 }
 
 pub spec fn is_guided(state: State, puzzle_id: Str) -> Bool {
-  state.puzzles.row(puzzle_id) is some(stored) and open(stored).guided
+  state.puzzles.row(puzzle_id) is some(stored) and read_row(stored).guided
 }
 
 // The part of a tip that a feed shows to one reader.
@@ -234,8 +234,8 @@ pub spec fn is_due(
   shown: VisibleTip,
 ) -> Bool {
   stored = state.tips.row((puzzle_id, tip_id)) else return false
-  level = level_for(state, puzzle_id, member_id, open(stored).tip.conclusion)
-  shows_just(shown, open(stored), is_guided(state, puzzle_id), level)
+  level = level_for(state, puzzle_id, member_id, read_row(stored).tip.conclusion)
+  shows_just(shown, read_row(stored), is_guided(state, puzzle_id), level)
 }
 
 pub data FeedItem { id: Text, author_id: Text, tip: VisibleTip, posted_at: Moment, unlocks: Size }
@@ -252,8 +252,8 @@ pub fn feed_for(state: State, reader: Teammate, puzzle_id: Str) -> (Status, List
     every item in result.1 {
       state.tips.row((puzzle_id, item.id)) is some(stored)
         and item.author_id == stored.owner
-        and item.posted_at == open(stored).posted_at
-        and is_usable(open(stored).tip, grid)
+        and item.posted_at == read_row(stored).posted_at
+        and is_usable(read_row(stored).tip, grid)
     }
   }
 
@@ -268,7 +268,7 @@ pub fn feed_for(state: State, reader: Teammate, puzzle_id: Str) -> (Status, List
   claim if succeeds {
     (grid, status) = own_grid(state, reader, puzzle_id)
     status is :mistake or every id: Text {
-      if state.tips.row((puzzle_id, id)) is some(stored) and is_usable(open(stored).tip, grid) {
+      if state.tips.row((puzzle_id, id)) is some(stored) and is_usable(read_row(stored).tip, grid) {
         any item in result.1 { item.id == id }
       }
     }
@@ -277,10 +277,10 @@ pub fn feed_for(state: State, reader: Teammate, puzzle_id: Str) -> (Status, List
   // Each count is over all of this puzzle's tips.
   claim if succeeds {
     (grid, _) = own_grid(state, reader, puzzle_id)
-    tips = stored_tips(state, puzzle_id).map(((_, stored)) => open(stored).tip)
+    tips = stored_tips(state, puzzle_id).map(((_, stored)) => read_row(stored).tip)
     every item in result.1 {
       state.tips.row((puzzle_id, item.id)) is some(stored)
-        and item.unlocks == count_unlocked(tips, grid, open(stored).tip.conclusion)
+        and item.unlocks == count_unlocked(tips, grid, read_row(stored).tip.conclusion)
     }
   }
 
@@ -298,12 +298,12 @@ pub fn feed_for(state: State, reader: Teammate, puzzle_id: Str) -> (Status, List
 
   (grid, _) = own_grid(state, reader, puzzle_id)
   rows = find_tips(state, puzzle_id)
-  feed = Feed(find_puzzle(state, puzzle_id), grid, rows.map(((_, stored)) => open(stored).tip))
+  feed = Feed(find_puzzle(state, puzzle_id), grid, rows.map(((_, stored)) => read_row(stored).tip))
   guided = puzzle_for(state, reader, puzzle_id).guided
   hints = find_hints(state, puzzle_id, reader.caller.id)
   items = feed.entries.map(entry => {
     ((_, id), stored) = rows[entry.at]
-    posted = open(stored)
+    posted = read_row(stored)
     tip = if guided {
       covered(posted, hints.level_of(posted.tip.conclusion))
     } else {
@@ -327,7 +327,7 @@ fn attempt_or_first(state: State, tx: Tx, puzzle_id: Str) -> Attempt {
   claim fails == (state.puzzles.row(puzzle_id) is none)
   claim if succeeds {
     identical(result, match state.grids.row((puzzle_id, tx.user_id)) {
-      some(stored) => open(stored)
+      some(stored) => read_row(stored)
       none => Attempt {
         grid: Grid.of_givens(find_puzzle(state, puzzle_id).givens),
         uploaded_at: tx.now,
@@ -342,7 +342,7 @@ fn attempt_or_first(state: State, tx: Tx, puzzle_id: Str) -> Attempt {
 }
 
 pub spec fn conclusion_of(state: State, puzzle_id: Str, tip_id: Str) -> Fact? {
-  open(try state.tips.row((puzzle_id, tip_id))).tip.conclusion
+  read_row(try state.tips.row((puzzle_id, tip_id))).tip.conclusion
 }
 
 // Whether a puzzle is guided, and has this tip in the reader's feed.
@@ -350,7 +350,7 @@ pub spec fn can_open(state: State, reader: Teammate, puzzle_id: Str, tip_id: Str
   if not is_guided(state, puzzle_id) { return false }
   (grid, status) = own_grid(state, reader, puzzle_id) catch _ { return false }
   stored = state.tips.row((puzzle_id, tip_id)) else return false
-  status is not :mistake and is_usable(open(stored).tip, grid)
+  status is not :mistake and is_usable(read_row(stored).tip, grid)
 }
 
 // Returns the row to save when the change's user opens a tip, or none if their grid can't use it.
@@ -361,12 +361,12 @@ pub fn row_after_opening(state: State, tx: Tx, puzzle_id: Str, tip_id: Str) -> P
     (result is not none)
       == (grid.status(find_puzzle(state, puzzle_id)) is not :mistake
         and state.tips.row((puzzle_id, tip_id)) is some(stored)
-        and is_usable(open(stored).tip, grid))
+        and is_usable(read_row(stored).tip, grid))
   }
 
   // Only that tip's level changes, and not the grid or its times.
   claim if succeeds and result is some(row) {
-    (was, now) = (attempt_or_first(state, tx, puzzle_id), open(row))
+    (was, now) = (attempt_or_first(state, tx, puzzle_id), read_row(row))
     row.owner == tx.user_id
       and identical(now, Attempt { ..was, hints: now.hints })
       and every fact: Fact {
@@ -377,7 +377,7 @@ pub fn row_after_opening(state: State, tx: Tx, puzzle_id: Str, tip_id: Str) -> P
   }
 
   puzzle = find_puzzle(state, puzzle_id)
-  tip = open(try state.tips.get((puzzle_id, tip_id))).tip
+  tip = read_row(try state.tips.get((puzzle_id, tip_id))).tip
   var attempt = attempt_or_first(state, tx, puzzle_id)
   if Feed(puzzle, attempt.grid, [tip]).entries.is_empty() { return none }
   attempt.hints.open(tip.conclusion, tx.now)
@@ -402,7 +402,7 @@ pub fn own_hints(state: State, reader: Teammate, puzzle_id: Str) -> List<Visible
 
   // There's an entry for each of the reader's stored hints, in order, and no other.
   claim if succeeds and state.grids.row((puzzle_id, reader.caller.id)) is some(stored) {
-    opened = open(stored).hints.by_conclusion.entry_list()
+    opened = read_row(stored).hints.by_conclusion.entry_list()
     result.size == opened.size and every at, shown in result {
       (fact, hint) = (opened[at].key, opened[at].value)
       shown.level == hint.level
@@ -437,11 +437,11 @@ pub fn standings_for(
   idle_since: Moment,
 ) -> List<(Member, Standing)> {
   puzzle = find_puzzle(state, puzzle_id)
-  tips = state.tips.all().under(puzzle_id).values().map(stored => open(stored).tip)
+  tips = state.tips.all().under(puzzle_id).values().map(stored => read_row(stored).tip)
   state.grids.all().under(puzzle_id).values().filter_map(stored => {
     member = try people.get(stored.owner)
     if member.role < Role.solver.rank { return none }
-    attempt = open(stored)
+    attempt = read_row(stored)
     (member, Standing(puzzle, tips, attempt, is_idle: attempt.progressed_at <= idle_since))
   })
 }

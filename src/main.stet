@@ -25,7 +25,7 @@ import ./team
 import ./tips
 
 // Stored rows are only read by the rules, and through access.stet, which decides who gets what.
-claim never uses private_rows.read_as except [access.open, state.State.rules]
+claim never uses private_rows.read_as except [access.read_row, state.State.rules]
 
 // Only one route deletes an account, and it excuses no session from giving the password.
 claim never uses members.remove_account except [accounts.leave]
