@@ -1,20 +1,20 @@
 // Who may do what. Handlers look inside rows only through these functions, and don't test the
 // caller themselves.
 import error
-import json { Json }
 import server/http
 import server/members { Member, Members }
 import server/private_rows { Private }
 import server/saved_state { Tx }
 import server/verbs
+import ./covering { covered_hint, covered_tip, VisibleHint, VisibleTip, whole_tip }
 import ./roles { Role }
 import ./state { PostedPuzzle, PostedTip, State }
 import ./sudoku/attempt { Attempt }
-import ./sudoku/cells { box_of, CellName, Digits }
+import ./sudoku/cells { Digits }
 import ./sudoku/facts { Fact }
 import ./sudoku/feed { count_unlocked, Feed, is_usable }
 import ./sudoku/grid { Grid, Status }
-import ./sudoku/hints { Hints, Level, top_level }
+import ./sudoku/hints { Hints, top_level }
 import ./sudoku/puzzle { Puzzle }
 import ./sudoku/stall { Standing }
 import ./sudoku/tip { Tip }
@@ -177,33 +177,6 @@ pub spec fn is_guided(state: State, puzzle_id: Str) -> Bool {
   state.puzzles.row(puzzle_id) is some(stored) and read_row(stored).guided
 }
 
-// The part of a tip that a feed shows to one reader.
-pub data VisibleTip {
-  level: Level? = none,
-  box: Int? = none,
-  cell: CellName? = none,
-  premises: List<Fact>? = none,
-  conclusion: Fact? = none,
-  text: Text? = none,
-}
-
-pub VisibleTip is Json
-
-fn whole(posted: PostedTip) -> VisibleTip {
-  VisibleTip { premises: posted.tip.premises, conclusion: posted.tip.conclusion, text: posted.text }
-}
-
-fn covered(posted: PostedTip, level: Level) -> VisibleTip {
-  cell = CellName { cell: posted.tip.conclusion.cell }
-  box = box_of(cell.cell) + 1
-  match level {
-    0 => VisibleTip { level }
-    1 => VisibleTip { level, box }
-    2 => VisibleTip { level, box, cell, premises: posted.tip.premises }
-    3 => VisibleTip { ..whole(posted), level, box, cell }
-  }
-}
-
 // Whether `shown` has every field that's due at this level, as it was posted, and no other.
 spec fn shows_just(shown: VisibleTip, posted: PostedTip, guided: Bool, level: Int) -> Bool {
   Tip { premises, conclusion } = posted.tip
@@ -305,9 +278,9 @@ pub fn feed_for(state: State, reader: Teammate, puzzle_id: Str) -> (Status, List
     ((_, id), stored) = rows[entry.at]
     posted = read_row(stored)
     tip = if guided {
-      covered(posted, hints.level_of(posted.tip.conclusion))
+      covered_tip(posted, hints.level_of(posted.tip.conclusion))
     } else {
-      whole(posted)
+      whole_tip(posted)
     }
 
     FeedItem {
@@ -384,10 +357,6 @@ pub fn row_after_opening(state: State, tx: Tx, puzzle_id: Str, tip_id: Str) -> P
   Private(tx.user_id, attempt)
 }
 
-// The part of a hint that's shown to the reader who opened it.
-pub data VisibleHint { level: Level, box: Int?, cell: CellName?, fact: Fact?, opened_at: Moment }
-pub VisibleHint is Json
-
 // Whether `shown` has just as much of a conclusion as a feed does at this level.
 pub spec fn tells_just(shown: VisibleHint, conclusion: Fact, level: Int) -> Bool {
   shown.box == only_if(level >= 1, box_number(conclusion))
@@ -417,14 +386,7 @@ pub fn own_hints(state: State, reader: Teammate, puzzle_id: Str) -> List<Visible
 
   if not state.puzzles.has(puzzle_id) { fail error.not_found() }
   find_hints(state, puzzle_id, reader.caller.id).by_conclusion.map((fact, hint) => {
-    shown_level = if is_coach(reader) { top_level } else { hint.level }
-    VisibleHint {
-      level: hint.level,
-      box: if shown_level >= 1 { some(box_of(fact.cell) + 1) } else { none },
-      cell: if shown_level >= 2 { some(CellName { cell: fact.cell }) } else { none },
-      fact: if shown_level == top_level { some(fact) } else { none },
-      opened_at: hint.opened_at,
-    }
+    covered_hint(fact, hint, shown_level: if is_coach(reader) { top_level } else { hint.level })
   })
 }
 

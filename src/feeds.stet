@@ -6,7 +6,8 @@ import server/http { Request, Response }
 import server/members { Members }
 import server/saved_state { Tx }
 import server/verbs { Verbs }
-import ./access { FeedItem, Teammate, VisibleTip }
+import ./access { FeedItem, Teammate }
+import ./covering { VisibleTip }
 import ./paging { PageSize }
 import ./state { database, State }
 import ./sudoku/grid { Status }

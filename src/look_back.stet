@@ -2,7 +2,8 @@
 import json { Json }
 import server/http
 import server/verbs { Verbs }
-import ./access { Teammate, VisibleHint }
+import ./access { Teammate }
+import ./covering { VisibleHint }
 import ./state { database, State }
 
 pub fn add_routes(edit router: http.Router<Text>) { router.read("GET /puzzles/:id/hints", show) }
