@@ -12,7 +12,7 @@ import ./state { PostedPuzzle, PostedTip, State }
 import ./sudoku/attempt { Attempt }
 import ./sudoku/cells { Digits }
 import ./sudoku/facts { Fact }
-import ./sudoku/feed { count_unlocked, Feed, is_usable }
+import ./sudoku/feed { count_unlocked, Feed, is_in_feed, is_usable }
 import ./sudoku/grid { Grid, Status }
 import ./sudoku/hints { Hints, top_level }
 import ./sudoku/puzzle { Puzzle }
@@ -326,7 +326,7 @@ pub spec fn can_open(state: State, reader: Teammate, puzzle_id: Str, tip_id: Str
   status is not :mistake and is_usable(read_row(stored).tip, grid)
 }
 
-// Returns the row to save when the change's user opens a tip, or none if their grid can't use it.
+// Returns the row to save when the change's user opens a tip, or none if it isn't in their feed.
 pub fn row_after_opening(state: State, tx: Tx, puzzle_id: Str, tip_id: Str) -> Private<Attempt>? {
   claim fails == (state.puzzles.row(puzzle_id) is none)
   claim if succeeds {
@@ -352,7 +352,7 @@ pub fn row_after_opening(state: State, tx: Tx, puzzle_id: Str, tip_id: Str) -> P
   puzzle = find_puzzle(state, puzzle_id)
   tip = read_row(try state.tips.get((puzzle_id, tip_id))).tip
   var attempt = attempt_or_first(state, tx, puzzle_id)
-  if Feed(puzzle, attempt.grid, [tip]).entries.is_empty() { return none }
+  if not is_in_feed(puzzle, attempt.grid, tip) { return none }
   attempt.hints.open(tip.conclusion, tx.now)
   Private(tx.user_id, attempt)
 }

@@ -108,6 +108,13 @@ pub fn Feed.new(puzzle: Puzzle, grid: Grid, tips: [Tip]) -> Feed {
   Feed { status, entries: if status is :mistake { [] } else { rank_usable(grid, tips) } }
 }
 
+// Whether a feed for this grid would have this tip. That doesn't depend on the other tips.
+pub fn is_in_feed(puzzle: Puzzle, grid: Grid, tip: Tip) -> Bool {
+  claim result == (grid.status(puzzle) is not :mistake and is_usable(tip, grid))
+
+  grid.status(puzzle) is not :mistake and Gap(tip, Known(grid)).is_ready()
+}
+
 // Whether two grids differ only in marks for digits that are filled in a peer of the marked cell.
 spec fn differ_only_in_old_marks(first: Grid, second: Grid) -> Bool {
   every cell: Cell {
