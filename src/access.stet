@@ -1,5 +1,7 @@
-// Who may do what. Handlers look inside rows only through these functions, and don't test the
-// caller themselves.
+// Who may do what. Handlers look inside rows only through this module, and don't test the caller
+// themselves. This file has the callers, and what they get of a puzzle, a tip or their own grid.
+part access/feed, access/hints, access/report, access/specs
+
 import error
 import server/http
 import server/members { Member, Members }
@@ -29,7 +31,7 @@ expect Role.solver.rank == 1
 
 fn is_coach(teammate: Teammate) -> Bool { teammate.caller.role >= Role.coach.rank }
 
-// Reads any row. It's private, so that each function below decides what its caller gets of one.
+// Reads any row. It's private, so that this module's functions decide what a caller gets of one.
 fn read_row<T>(stored: Private<T>) -> read T {
   claim never panics
 
@@ -68,46 +70,6 @@ fn find_puzzle(state: State, id: Str) -> Puzzle {
   }
 
   read_row(error.found(state.puzzles.get(id))).puzzle
-}
-
-type TipRow = ((Text, Text), Private<PostedTip>)
-
-spec fn stored_tips(state: State, puzzle_id: Str) -> [TipRow] {
-  state.tips.entries().filter(((key, _)) => key.0 == puzzle_id)
-}
-
-// Ids rise with time, so the oldest tip comes first.
-fn find_tips(state: State, puzzle_id: Str) -> List<TipRow> {
-  claim every (key, stored) in result {
-    key.0 == puzzle_id and identical(state.tips.row(key), some(stored))
-  }
-
-  claim every id: Text {
-    if state.tips.row((puzzle_id, id)) is not none {
-      any (key, _) in result { key.1 == id }
-    }
-  }
-
-  claim every j in 0..result.size {
-    every i in 0..j { result[i].0.1 < result[j].0.1 }
-  }
-
-  claim identical(result, stored_tips(state, puzzle_id))
-
-  rows = state.tips.all().under(puzzle_id).to_list()
-  spec expected = stored_tips(state, puzzle_id)
-  prove rows.strictly_sorted((a, b) => a.0.1 < b.0.1)
-  prove expected.strictly_sorted((a, b) => a.0.1 < b.0.1)
-  prove every row in rows {
-    any other in expected { identical(row, other) }
-  }
-
-  prove every row in expected {
-    any other in rows { identical(row, other) }
-  }
-
-  proof same_members_sorted(rows, expected, (a, b) => a.0.1 < b.0.1)
-  rows
 }
 
 pub fn agrees_with_solution(state: State, puzzle_id: Str, tip: Tip) -> Bool {
@@ -166,251 +128,4 @@ pub fn row_after_upload(state: State, tx: Tx, puzzle_id: Str, grid: Grid) -> Pri
 
 fn find_hints(state: State, puzzle_id: Str, member_id: Str) -> Hints {
   find_attempt(state, puzzle_id, member_id)?.hints else Hints {}
-}
-
-pub spec fn level_for(state: State, puzzle_id: Str, member_id: Str, conclusion: Fact) -> Int {
-  stored = state.grids.row((puzzle_id, member_id)) else return 0
-  read_row(stored).hints.by_conclusion.get(conclusion)?.level else 0
-}
-
-pub spec fn is_guided(state: State, puzzle_id: Str) -> Bool {
-  state.puzzles.row(puzzle_id) is some(stored) and read_row(stored).guided
-}
-
-// Whether `shown` has every field that's due at this level, as it was posted, and no other.
-spec fn shows_just(shown: VisibleTip, posted: PostedTip, guided: Bool, level: Int) -> Bool {
-  Tip { premises, conclusion } = posted.tip
-  shown.level == only_if(guided, level)
-    and shown.box == only_if(guided and level >= 1, box_number(conclusion))
-    and shown.cell?.cell == only_if(guided and level >= 2, conclusion.cell)
-    and shown.premises == only_if(not guided or level >= 2, premises)
-    and shown.conclusion == only_if(not guided or level == 3, conclusion)
-    and shown.text == only_if(not guided or level == 3, posted.text)
-}
-
-// Boxes are numbered 1 to 9, in reading order.
-spec fn box_number(fact: Fact) -> Int {
-  (row, column) = (Int(fact.cell) / 9, Int(fact.cell) % 9)
-  3 * (row / 3) + column / 3 + 1
-}
-
-spec fn only_if<T: Exact>(is_shown: Bool, value: T) -> T? {
-  if is_shown { value } else { none }
-}
-
-// Whether `shown` is just what a member's feed should show of a stored tip.
-pub spec fn is_due(
-  state: State,
-  puzzle_id: Str,
-  member_id: Str,
-  tip_id: Str,
-  shown: VisibleTip,
-) -> Bool {
-  stored = state.tips.row((puzzle_id, tip_id)) else return false
-  level = level_for(state, puzzle_id, member_id, read_row(stored).tip.conclusion)
-  shows_just(shown, read_row(stored), is_guided(state, puzzle_id), level)
-}
-
-pub data FeedItem { id: Text, author_id: Text, tip: VisibleTip, posted_at: Moment, unlocks: Size }
-
-// This is the only way in which a solver gets someone else's tip.
-pub fn feed_for(state: State, reader: Teammate, puzzle_id: Str) -> (Status, List<FeedItem>) {
-  claim fails == (state.puzzles.row(puzzle_id) is none)
-  claim if succeeds { result.0 == own_grid(state, reader, puzzle_id).1 }
-  claim if succeeds and result.0 is :mistake { result.1.is_empty() }
-
-  // Each item is one of this puzzle's tips, which the reader can use.
-  claim if succeeds {
-    (grid, _) = own_grid(state, reader, puzzle_id)
-    every item in result.1 {
-      state.tips.row((puzzle_id, item.id)) is some(stored)
-        and item.author_id == stored.owner
-        and item.posted_at == read_row(stored).posted_at
-        and is_usable(read_row(stored).tip, grid)
-    }
-  }
-
-  // Each is whole, or on a guided puzzle shows just what the reader's level for it allows.
-  claim if succeeds {
-    every item in result.1 {
-      is_due(state, puzzle_id, reader.caller.id, item.id, item.tip)
-    }
-  }
-
-  // No usable tip is left out.
-  claim if succeeds {
-    (grid, status) = own_grid(state, reader, puzzle_id)
-    status is :mistake or every id: Text {
-      if state.tips.row((puzzle_id, id)) is some(stored) and is_usable(read_row(stored).tip, grid) {
-        any item in result.1 { item.id == id }
-      }
-    }
-  }
-
-  // Each count is over all of this puzzle's tips.
-  claim if succeeds {
-    (grid, _) = own_grid(state, reader, puzzle_id)
-    tips = stored_tips(state, puzzle_id).map(((_, stored)) => read_row(stored).tip)
-    every item in result.1 {
-      state.tips.row((puzzle_id, item.id)) is some(stored)
-        and item.unlocks == count_unlocked(tips, grid, read_row(stored).tip.conclusion)
-    }
-  }
-
-  // The most unlocks come first, then the oldest, and no tip comes twice.
-  claim if succeeds {
-    every j in 0..result.1.size {
-      every i in 0..j {
-        (earlier, later) = (result.1[i], result.1[j])
-        earlier.id != later.id
-          and (earlier.unlocks > later.unlocks
-            or (earlier.unlocks == later.unlocks and earlier.id < later.id))
-      }
-    }
-  }
-
-  (grid, _) = own_grid(state, reader, puzzle_id)
-  rows = find_tips(state, puzzle_id)
-  feed = Feed(find_puzzle(state, puzzle_id), grid, rows.map(((_, stored)) => read_row(stored).tip))
-  guided = puzzle_for(state, reader, puzzle_id).guided
-  hints = find_hints(state, puzzle_id, reader.caller.id)
-  items = feed.entries.map(entry => {
-    ((_, id), stored) = rows[entry.at]
-    posted = read_row(stored)
-    tip = if guided {
-      covered_tip(posted, hints.level_of(posted.tip.conclusion))
-    } else {
-      whole_tip(posted)
-    }
-
-    FeedItem {
-      id,
-      author_id: stored.owner,
-      tip,
-      posted_at: posted.posted_at,
-      unlocks: entry.unlocks,
-    }
-  })
-
-  (feed.status, items)
-}
-
-// Opening a tip with no grid counts as a first upload, of the givens.
-fn attempt_or_first(state: State, tx: Tx, puzzle_id: Str) -> Attempt {
-  claim fails == (state.puzzles.row(puzzle_id) is none)
-  claim if succeeds {
-    identical(result, match state.grids.row((puzzle_id, tx.user_id)) {
-      some(stored) => read_row(stored)
-      none => Attempt {
-        grid: Grid.of_givens(find_puzzle(state, puzzle_id).givens),
-        uploaded_at: tx.now,
-        progressed_at: tx.now,
-      }
-    })
-  }
-
-  puzzle = find_puzzle(state, puzzle_id)
-  find_attempt(state, puzzle_id, tx.user_id)
-    else Attempt(puzzle, none, Grid.of_givens(puzzle.givens), tx.now)
-}
-
-pub spec fn conclusion_of(state: State, puzzle_id: Str, tip_id: Str) -> Fact? {
-  read_row(try state.tips.row((puzzle_id, tip_id))).tip.conclusion
-}
-
-// Whether a puzzle is guided, and has this tip in the reader's feed.
-pub spec fn can_open(state: State, reader: Teammate, puzzle_id: Str, tip_id: Str) -> Bool {
-  if not is_guided(state, puzzle_id) { return false }
-  (grid, status) = own_grid(state, reader, puzzle_id) catch _ { return false }
-  stored = state.tips.row((puzzle_id, tip_id)) else return false
-  status is not :mistake and is_usable(read_row(stored).tip, grid)
-}
-
-// Returns the row to save when the change's user opens a tip, or none if it isn't in their feed.
-pub fn row_after_opening(state: State, tx: Tx, puzzle_id: Str, tip_id: Str) -> Private<Attempt>? {
-  claim fails == (state.puzzles.row(puzzle_id) is none)
-  claim if succeeds {
-    grid = attempt_or_first(state, tx, puzzle_id).grid
-    (result is not none)
-      == (grid.status(find_puzzle(state, puzzle_id)) is not :mistake
-        and state.tips.row((puzzle_id, tip_id)) is some(stored)
-        and is_usable(read_row(stored).tip, grid))
-  }
-
-  // Only that tip's level changes, and not the grid or its times.
-  claim if succeeds and result is some(row) {
-    (was, now) = (attempt_or_first(state, tx, puzzle_id), read_row(row))
-    row.owner == tx.user_id
-      and identical(now, Attempt { ..was, hints: now.hints })
-      and every fact: Fact {
-        level = was.hints.level_of(fact)
-        now.hints.level_of(fact)
-          == if conclusion_of(state, puzzle_id, tip_id) == fact { min(level + 1, 3) } else { level }
-      }
-  }
-
-  puzzle = find_puzzle(state, puzzle_id)
-  tip = read_row(try state.tips.get((puzzle_id, tip_id))).tip
-  var attempt = attempt_or_first(state, tx, puzzle_id)
-  if not is_in_feed(puzzle, attempt.grid, tip) { return none }
-  attempt.hints.open(tip.conclusion, tx.now)
-  Private(tx.user_id, attempt)
-}
-
-// Whether `shown` has just as much of a conclusion as a feed does at this level.
-pub spec fn tells_just(shown: VisibleHint, conclusion: Fact, level: Int) -> Bool {
-  shown.box == only_if(level >= 1, box_number(conclusion))
-    and shown.cell?.cell == only_if(level >= 2, conclusion.cell)
-    and shown.fact == only_if(level == 3, conclusion)
-}
-
-// A hint's fact is a tip's conclusion, so for a solver it's covered as it is in their feed.
-pub fn own_hints(state: State, reader: Teammate, puzzle_id: Str) -> List<VisibleHint> {
-  claim fails == (state.puzzles.row(puzzle_id) is none)
-  claim if succeeds and state.grids.row((puzzle_id, reader.caller.id)) is none { result.is_empty() }
-
-  // There's an entry for each of the reader's stored hints, in order, and no other.
-  claim if succeeds and state.grids.row((puzzle_id, reader.caller.id)) is some(stored) {
-    opened = read_row(stored).hints.by_conclusion.entry_list()
-    result.size == opened.size and every at, shown in result {
-      (fact, hint) = (opened[at].key, opened[at].value)
-      shown.level == hint.level
-        and shown.opened_at == hint.opened_at
-        and tells_just(
-          shown,
-          fact,
-          if reader.caller.role >= Role.coach.rank { 3 } else { hint.level },
-        )
-    }
-  }
-
-  if not state.puzzles.has(puzzle_id) { fail error.not_found() }
-  find_hints(state, puzzle_id, reader.caller.id).by_conclusion.map((fact, hint) => {
-    covered_hint(fact, hint, shown_level: if is_coach(reader) { top_level } else { hint.level })
-  })
-}
-
-// This is the only way to see someone else's grid. It leaves out those who have left the team.
-pub fn standings_for(
-  state: State,
-  _: Coach,
-  people: Members,
-  puzzle_id: Str,
-  idle_since: Moment,
-) -> List<(Member, Standing)> {
-  puzzle = find_puzzle(state, puzzle_id)
-  tips = state.tips.all().under(puzzle_id).values().map(stored => read_row(stored).tip)
-  state.grids.all().under(puzzle_id).values().filter_map(stored => {
-    member = try people.get(stored.owner)
-    if member.role < Role.solver.rank { return none }
-    attempt = read_row(stored)
-    (member, Standing(puzzle, tips, attempt, is_idle: attempt.progressed_at <= idle_since))
-  })
-}
-
-// Those whose role is exactly solver and who have no grid for the puzzle, in the order they joined.
-pub fn not_started_for(state: State, _: Coach, people: Members, puzzle_id: Str) -> List<Member> {
-  people.list().items.filter(member => {
-    member.role == Role.solver.rank and not state.grids.has((puzzle_id, member.id))
-  })
 }
