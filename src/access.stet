@@ -47,12 +47,18 @@ pub data VisiblePuzzle {
   guided: Bool,
 }
 
+pub fn without_solution(posted: PostedPuzzle) -> VisiblePuzzle {
+  PostedPuzzle { title, puzzle, posted_at, guided } = posted
+  VisiblePuzzle { title, givens: puzzle.givens, solution: none, posted_at, guided }
+}
+
 pub fn read_puzzle(reader: Teammate, stored: Private<PostedPuzzle>) -> VisiblePuzzle {
   claim (result.solution is not none) == (reader.caller.role >= Role.coach.rank)
 
-  PostedPuzzle { title, puzzle, posted_at, guided } = read_row(stored)
-  solution = if is_coach(reader) { some(puzzle.solved()) } else { none }
-  VisiblePuzzle { title, givens: puzzle.givens, solution, posted_at, guided }
+  posted = read_row(stored)
+  var visible = without_solution(posted)
+  if is_coach(reader) { visible.solution = posted.puzzle.solved() }
+  visible
 }
 
 pub fn puzzle_for(state: State, reader: Teammate, id: Str) -> VisiblePuzzle {

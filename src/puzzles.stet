@@ -34,6 +34,7 @@ fn describe(id: Str, visible: VisiblePuzzle) -> PuzzleResponse {
 
 data NewPuzzle is Json { title: Title, givens: Digits, solution: Digits, guided: Bool = false }
 
+// The reply leaves out the solution, though it's to a coach. They get that by reading the puzzle.
 fn post(coach: Coach, request: Request, new: NewPuzzle) -> Response {
   puzzle = Puzzle(new.givens, new.solution) catch flaw { fail refusal(flaw) }
   if not request.compute(() => uniqueness.has_one_solution(puzzle)) {
@@ -44,13 +45,7 @@ fn post(coach: Coach, request: Request, new: NewPuzzle) -> Response {
     id = tx.new_id()
     posted = PostedPuzzle { title: new.title, puzzle, posted_at: tx.now, guided: new.guided }
     state.puzzles.insert(id, Private(tx.user_id, posted))
-    Created(PuzzleResponse {
-      id,
-      title: new.title,
-      givens: new.givens,
-      posted_at: tx.now,
-      guided: new.guided,
-    }).respond()
+    Created(describe(id, access.without_solution(posted))).respond()
   })
 }
 
