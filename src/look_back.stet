@@ -15,10 +15,10 @@ fn show(reader: Teammate, id: Str) -> HintsResponse { describe(database.state(),
 pub fn describe(state: State, reader: Teammate, id: Str) -> HintsResponse {
   claim fails == (state.puzzles.row(id) is none)
   claim if succeeds {
-    result.hints == access.own_hints(state, reader, id)
+    result.hints == access.own_hints(state, reader, id).0
       and result.hints_used == result.hints.sum(hint => hint.level)
   }
 
-  hints = access.own_hints(state, reader, id)
-  HintsResponse { hints, hints_used: hints.sum(hint => hint.level) }
+  (hints, hints_used) = access.own_hints(state, reader, id)
+  HintsResponse { hints, hints_used }
 }

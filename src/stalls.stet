@@ -88,6 +88,6 @@ fn describe(member: Member, standing: Standing) -> SolverResponse {
     uploaded_at: attempt.uploaded_at,
     progressed_at: attempt.progressed_at,
     hints,
-    hints_used: hints.sum(hint => hint.level),
+    hints_used: attempt.hints.used(),
   }
 }

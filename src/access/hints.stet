@@ -51,15 +51,18 @@ pub fn row_after_opening(state: State, tx: Tx, puzzle_id: Str, tip_id: Str) -> P
   Private(tx.user_id, attempt)
 }
 
-// A hint's fact is a tip's conclusion, so for a solver it's covered as it is in their feed.
-pub fn own_hints(state: State, reader: Teammate, puzzle_id: Str) -> List<VisibleHint> {
+// Returns the reader's hints, and their `hints_used`. A hint's fact is a tip's conclusion, so for a
+// solver it's covered as it is in their feed.
+pub fn own_hints(state: State, reader: Teammate, puzzle_id: Str) -> (List<VisibleHint>, Int) {
   claim fails == (state.puzzles.row(puzzle_id) is none)
-  claim if succeeds and state.grids.row((puzzle_id, reader.caller.id)) is none { result.is_empty() }
+  claim if succeeds and state.grids.row((puzzle_id, reader.caller.id)) is none {
+    result.0.is_empty()
+  }
 
   // There's an entry for each of the reader's stored hints, in order, and no other.
   claim if succeeds and state.grids.row((puzzle_id, reader.caller.id)) is some(stored) {
     opened = read_row(stored).hints.by_conclusion.entry_list()
-    result.size == opened.size and every at, shown in result {
+    result.0.size == opened.size and every at, shown in result.0 {
       (fact, hint) = (opened[at].key, opened[at].value)
       shown.level == hint.level
         and shown.opened_at == hint.opened_at
@@ -72,7 +75,10 @@ pub fn own_hints(state: State, reader: Teammate, puzzle_id: Str) -> List<Visible
   }
 
   if not state.puzzles.has(puzzle_id) { fail error.not_found() }
-  find_hints(state, puzzle_id, reader.caller.id).by_conclusion.map((fact, hint) => {
+  hints = find_hints(state, puzzle_id, reader.caller.id)
+  visible = hints.by_conclusion.map((fact, hint) => {
     covered_hint(fact, hint, shown_level: if is_coach(reader) { top_level } else { hint.level })
   })
+
+  (visible, hints.used())
 }

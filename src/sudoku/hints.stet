@@ -16,6 +16,9 @@ pub fn Hints.level_of(self, conclusion: Fact) -> Level {
   @by_conclusion.get(conclusion)?.level else 0
 }
 
+// A reader's `hints_used`, which is the sum of their levels.
+pub fn Hints.used(self) -> Int { @by_conclusion.values().sum(hint => hint.level) }
+
 pub fn Hints.open(edit self, conclusion: Fact, now: Moment) {
   claim every fact: Fact {
     was = (old self).level_of(fact)
