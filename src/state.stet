@@ -182,7 +182,8 @@ fn grids_change_by_owner(before: State, after: State, tx: Tx) -> Bool {
   })
 }
 
-fn levels_rise_by_one(before: State, after: State) -> Bool {
+// Without `inline`, the prover can't follow this through the loop in `remove_member`.
+inline fn levels_rise_by_one(before: State, after: State) -> Bool {
   after.grids.all_changes(before.grids, (_, was, now) => {
     saved = now else return true
     replaced = was else return read_row(saved).hints.can_follow(Hints {})
