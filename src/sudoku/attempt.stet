@@ -17,6 +17,8 @@ pub data Attempt {
   hints: Hints = Hints {},
 }
 
+// Progress once went by a field `best_score`. Rows on disk may still have it, and can only be read
+// while it's listed here.
 pub Attempt is store.Row { removed = ["best_score"] }
 
 pub fn Attempt.new(puzzle: Puzzle, previous: Attempt?, grid: Grid, now: Moment) -> Attempt {
