@@ -13,6 +13,7 @@ import server/private_rows
 import server/saved_state
 import ./access
 import ./accounts
+import ./changes
 import ./feeds
 import ./grids
 import ./look_back

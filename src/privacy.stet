@@ -1,74 +1,13 @@
 // Proves that a solver's replies don't depend on what's hidden from them. Nothing calls this code.
 // Most proofs make one call on two states that differ only in a secret, and compare the outcomes.
-import error
-import server/private_rows
 import server/saved_state { Tx }
-import ./access { Teammate }
-import ./feeds { FeedQuery, FeedResponse, FeedTip }
-import ./grids { GridResponse, Upload }
-import ./look_back { HintsResponse }
-import ./paging { PageQuery }
-import ./puzzles { PuzzleResponse, PuzzlesResponse }
+import ./access { posted_puzzle, Teammate, uploaded_grid }
+import ./calls { Call, outcome_of }
 import ./roles { Role }
-import ./state { PostedPuzzle, State }
+import ./state { State }
 import ./sudoku/facts { Fact }
 import ./sudoku/grid { Grid }
 import ./sudoku/tip { Tip }
-import ./tips { NewTip, TipResponse, TipsResponse }
-
-// Every route for solvers that uses the stored data, with its inputs. Add a case for each new one.
-pub type Call =
-  | list_puzzles(PageQuery)
-  | show_puzzle(id: Text)
-  | list_tips(id: Text, query: PageQuery)
-  | post_tip(id: Text, tip_id: Text, new: NewTip)
-  | delete_tip(id: Text, tip_id: Text)
-  | show_grid(id: Text)
-  | upload_grid(id: Text, new: Upload)
-  | show_feed(id: Text, query: FeedQuery)
-  | open_tip(id: Text, tip_id: Text)
-  | show_hints(id: Text)
-
-type Outcome =
-  | puzzles(PuzzlesResponse)
-  | puzzle(PuzzleResponse)
-  | tips(TipsResponse)
-  | tip(TipResponse)
-  | grid(GridResponse)
-  | feed(FeedResponse)
-  | opened(FeedTip)
-  | hints(HintsResponse)
-  | deleted
-  | refused(error.Error)
-
-// Does what the call's handler does.
-fn outcome_of(edit state: State, tx: Tx, caller: Teammate, call: Call) -> Outcome {
-  {
-    match call {
-      :list_puzzles(query) => :puzzles(puzzles.page_for(state, caller, query))
-      :show_puzzle(id) => :puzzle(puzzles.find(state, caller, id))
-      :list_tips(id, query) => :tips(tips.page_for(state, tx.members, caller, id, query))
-      :post_tip(id, tip_id, new) => :tip(tips.save(edit state, tx, id, tip_id, new))
-      :delete_tip(id, tip_id) => {
-        tips.remove(edit state, caller, id, tip_id)
-        :deleted
-      }
-      :show_grid(id) => :grid(grids.describe(state, caller, id))
-      :upload_grid(id, new) => {
-        grids.save(edit state, tx, caller, id, new)
-        :grid(grids.describe(state, caller, id))
-      }
-      :show_feed(id, query) => :feed(feeds.page_for(state, tx.members, caller, id, query))
-      :open_tip(id, tip_id) => {
-        feeds.raise_level(edit state, tx, caller, id, tip_id)
-        :opened(feeds.entry_for(state, tx.members, caller, id, tip_id))
-      }
-      :show_hints(id) => :hints(look_back.describe(state, caller, id))
-    }
-  } catch refusal {
-    :refused(refusal)
-  }
-}
 
 // Whether two states have the same puzzles and tips, and the same grids for this one member.
 spec fn differ_only_in_others_grids(first: State, second: State, member: Str) -> Bool {
@@ -98,14 +37,9 @@ pub fn other_grids_change_no_reply(
   proof_only(identical(in_first, in_second))
 }
 
-spec fn posted(state: State, id: Str) -> PostedPuzzle? {
-  stored = try state.puzzles.row(id)
-  stored.read(private_rows.read_as(stored.owner))
-}
-
 spec fn differ_only_in_solutions(first: State, second: State) -> Bool {
   identical(first.tips, second.tips) and identical(first.grids, second.grids) and every id: Text {
-    match (posted(first, id), posted(second, id)) {
+    match (posted_puzzle(first, id), posted_puzzle(second, id)) {
       (some(a), some(b)) => {
         a.title == b.title
           and a.posted_at == b.posted_at
@@ -122,17 +56,16 @@ spec fn differ_only_in_solutions(first: State, second: State) -> Bool {
 spec fn is_told_of_error(state: State, member: Str, call: Call) -> Bool {
   match call {
     :show_grid(id) | :show_feed(id, _) | :open_tip(id, _) => {
-      puzzle = posted(state, id)?.puzzle else return false
-      stored = state.grids.row((id, member)) else return false
-      attempt = stored.read(private_rows.read_as(stored.owner)) else return false
-      attempt.grid.status(puzzle) is :mistake
+      puzzle = posted_puzzle(state, id)?.puzzle else return false
+      grid = uploaded_grid(state, id, member) else return false
+      grid.status(puzzle) is :mistake
     }
     :upload_grid(id, new) => {
-      puzzle = posted(state, id)?.puzzle else return false
+      puzzle = posted_puzzle(state, id)?.puzzle else return false
       Grid(puzzle.givens, new.digits, new.candidates).status(puzzle) is :mistake
     }
     :post_tip(id, _, new) => {
-      puzzle = posted(state, id)?.puzzle else return false
+      puzzle = posted_puzzle(state, id)?.puzzle else return false
       not Tip { premises: new.premises, conclusion: new.conclusion }.agrees_with(puzzle)
     }
     :list_puzzles(_) | :show_puzzle(_) | :list_tips(_, _) | :delete_tip(_, _) | :show_hints(_) =>
@@ -243,73 +176,4 @@ pub fn covered_fields_are_in_no_reply(
       :puzzles(_) | :puzzle(_) | :grid(_) | :deleted | :refused(_) => true
     }
   )
-}
-
-// No other call changes anyone's level for anything.
-pub fn only_openings_change_levels(
-  edit state: State,
-  tx: Tx,
-  caller: Teammate,
-  call: Call,
-  puzzle_id: Text,
-  member: Text,
-  fact: Fact,
-) -> ProofOnly<Bool> fails nothing {
-  proved require call is not :open_tip(_, _)
-  claim result
-
-  spec was = access.level_for(state, puzzle_id, member, fact)
-  _ = outcome_of(edit state, tx, caller, call)
-  proof_only(access.level_for(state, puzzle_id, member, fact) == was)
-}
-
-// An opening raises its caller's level for that tip's conclusion by one, up to 3, and no other.
-pub fn an_opening_raises_one_level(
-  edit state: State,
-  tx: Tx,
-  caller: Teammate,
-  id: Text,
-  tip_id: Text,
-  puzzle_id: Text,
-  member: Text,
-  fact: Fact,
-) -> ProofOnly<Bool> fails nothing {
-  claim result
-
-  spec was = access.level_for(state, puzzle_id, member, fact)
-  spec is_opened =
-    member == tx.user_id and puzzle_id == id and access.conclusion_of(state, id, tip_id) == fact
-  outcome = outcome_of(edit state, tx, caller, :open_tip(id, tip_id))
-  spec rises = outcome is :opened(_) and is_opened and was < 3
-  proof_only(access.level_for(state, puzzle_id, member, fact) == if rises { was + 1 } else { was })
-}
-
-// Just the tips in a guided feed can be opened, on any page, and a refusal changes nothing.
-pub fn just_a_feeds_tips_open(
-  edit state: State,
-  tx: Tx,
-  caller: Teammate,
-  id: Text,
-  tip_id: Text,
-) -> ProofOnly<Bool> fails nothing {
-  proved require tx.user_id == caller.caller.id
-  claim result
-
-  spec before = state
-  outcome = outcome_of(edit state, tx, caller, :open_tip(id, tip_id))
-  proof_only(
-    if access.can_open(before, caller, id, tip_id) {
-      outcome is :opened(shown) and shown.id == tip_id
-    } else {
-      outcome is :refused(_) and identical(state, before)
-    }
-  )
-}
-
-// So it opens no tip, and gives nobody the grid that would count as starting.
-pub fn looking_back_changes_nothing(edit state: State, tx: Tx, caller: Teammate, id: Text)
-    fails nothing {
-  claim identical(state, old state)
-
-  _ = outcome_of(edit state, tx, caller, :show_hints(id))
 }

@@ -2,6 +2,14 @@
 // runs. It restates covering.stet on purpose, so that one slip can't change both.
 part of access
 
+pub spec fn posted_puzzle(state: State, puzzle_id: Str) -> PostedPuzzle? {
+  read_row(try state.puzzles.row(puzzle_id))
+}
+
+pub spec fn uploaded_grid(state: State, puzzle_id: Str, member_id: Str) -> Grid? {
+  read_row(try state.grids.row((puzzle_id, member_id))).grid
+}
+
 spec fn stored_tips(state: State, puzzle_id: Str) -> [TipRow] {
   state.tips.entries().filter(((key, _)) => key.0 == puzzle_id)
 }
