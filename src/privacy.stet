@@ -2,7 +2,7 @@
 // Most proofs make one call on two states that differ only in a secret, and compare the outcomes.
 import server/saved_state { Tx }
 import ./access { posted_puzzle, Teammate, uploaded_grid }
-import ./calls { Call, outcome_of }
+import ./calls { Call, Outcome, outcome_of }
 import ./roles { Role }
 import ./state { State }
 import ./sudoku/facts { Fact }
@@ -73,8 +73,25 @@ spec fn is_told_of_error(state: State, member: Str, call: Call) -> Bool {
   }
 }
 
-// Beyond that yes or no, a solver's reply is the same whatever the solution is. A proof can't
-// follow a walk over two different tables, so `puzzles.page_for` has a claim of its own.
+spec fn may_see_solution(caller: Teammate, call: Call) -> Bool {
+  caller.caller.role >= Role.coach.rank and call is :list_puzzles(_) | :show_puzzle(_)
+}
+
+// Two replies are alike if they're the same. But a proof can't tell which of a table's rows are on
+// a page, so two pages of puzzles only have to agree on each puzzle that they both have.
+spec fn are_alike(first: Outcome, second: Outcome) -> Bool {
+  match (first, second) {
+    (:puzzles(page), :puzzles(other_page)) => every a in page.puzzles {
+      every b in other_page.puzzles {
+        if a.id == b.id { identical(a, b) }
+      }
+    }
+    else => identical(first, second)
+  }
+}
+
+// Beyond what `is_told_of_error` says, every reply to a solver is alike whatever the solution is.
+// So is a coach's, unless they're reading a puzzle.
 pub fn solutions_change_no_reply(
   edit first: State,
   edit second: State,
@@ -82,21 +99,42 @@ pub fn solutions_change_no_reply(
   caller: Teammate,
   call: Call,
 ) -> ProofOnly<Bool> fails nothing {
-  claim if tx.user_id == caller.caller.id
-      and caller.caller.role < Role.coach.rank
-      and call is not :list_puzzles(_) | :open_tip(_, _)
-      and differ_only_in_solutions(old first, old second)
-      and is_told_of_error(old first, tx.user_id, call)
-        == is_told_of_error(old second, tx.user_id, call) {
-    result
-  }
+  proved require tx.user_id == caller.caller.id and not may_see_solution(caller, call)
+  proved require differ_only_in_solutions(first, second)
+  proved require is_told_of_error(first, tx.user_id, call)
+    == is_told_of_error(second, tx.user_id, call)
+  claim result
 
-  in_first = outcome_of(edit first, tx, caller, call)
-  in_second = outcome_of(edit second, tx, caller, call)
-  proof_only(identical(in_first, in_second))
+  // Each arm is proved by itself, so a new route doesn't make another's proof any harder. As one
+  // arm, they'd need the longer search.
+  match call {
+    :list_puzzles(_) => compare(edit first, edit second, tx, caller, call)
+    :show_puzzle(_) => compare(edit first, edit second, tx, caller, call)
+    :list_tips(_, _) => compare(edit first, edit second, tx, caller, call)
+    :post_tip(_, _, _) => compare(edit first, edit second, tx, caller, call)
+    :delete_tip(_, _) => compare(edit first, edit second, tx, caller, call)
+    :show_grid(_) => compare(edit first, edit second, tx, caller, call)
+    :upload_grid(_, _) => compare(edit first, edit second, tx, caller, call)
+    :show_feed(_, _) => compare(edit first, edit second, tx, caller, call)
+    :show_hints(_) => compare(edit first, edit second, tx, caller, call)
+    :open_tip(id, tip_id) =>
+      solutions_change_no_opening(edit first, edit second, tx, caller, id, tip_id)
+  }
 }
 
-// The same for an opening, which takes too long to prove along with the other calls.
+fn compare(
+  edit first: State,
+  edit second: State,
+  tx: Tx,
+  caller: Teammate,
+  call: Call,
+) -> ProofOnly<Bool> fails nothing {
+  in_first = outcome_of(edit first, tx, caller, call)
+  in_second = outcome_of(edit second, tx, caller, call)
+  proof_only(are_alike(in_first, in_second))
+}
+
+// An opening saves a row and then works out a feed, so its proof follows the two in turn.
 pub fn solutions_change_no_opening(
   edit first: State,
   edit second: State,
@@ -110,37 +148,55 @@ pub fn solutions_change_no_opening(
     == is_told_of_error(second, tx.user_id, :open_tip(id, tip_id))
   claim result
 
+  // An unknown puzzle is unknown in both states.
   prove (first.puzzles.row(id) is none) == (second.puzzles.row(id) is none)
-  prove if first.puzzles.row(id) is not none {
-    identical(access.own_grid(first, caller, id), access.own_grid(second, caller, id))
-  }
 
-  prove if first.puzzles.row(id) is not none {
-    (access.row_after_opening(first, tx, id, tip_id) is none)
-      == (access.row_after_opening(second, tx, id, tip_id) is none)
-  }
-
-  prove if first.puzzles.row(id) is not none {
-    identical(
-      access.row_after_opening(first, tx, id, tip_id),
-      access.row_after_opening(second, tx, id, tip_id),
-    )
+  // Otherwise both give the caller the same grid and feed, and so the same row to save, or none.
+  proof if first.puzzles.row(id) is not none {
+    solutions_change_no_feed(first, second, caller, id)
+    solutions_change_no_opened_row(first, second, tx, id, tip_id)
   }
 
   in_first = outcome_of(edit first, tx, caller, :open_tip(id, tip_id))
   in_second = outcome_of(edit second, tx, caller, :open_tip(id, tip_id))
+
+  // So both refuse the opening, or neither does.
   prove (in_first is :refused(_)) == (in_second is :refused(_))
-  prove if in_first is :refused(_) { identical(in_first, in_second) }
+
+  // Saving the same row leaves them differing only in solutions.
   prove differ_only_in_solutions(first, second)
-  prove if in_first is :opened(_) {
-    identical(access.own_grid(first, caller, id), access.own_grid(second, caller, id))
-  }
 
-  prove if in_first is :opened(_) {
-    identical(access.feed_for(first, caller, id), access.feed_for(second, caller, id))
-  }
-
+  // So their new feeds are the same too, and the reply is an entry of that feed.
+  proof if in_first is :opened(_) { solutions_change_no_feed(first, second, caller, id) }
   proof_only(identical(in_first, in_second))
+}
+
+// Whether both states have this puzzle, and agree on whether the member's grid has a mistake.
+spec fn judge_alike(first: State, second: State, member: Str, id: Text) -> Bool {
+  differ_only_in_solutions(first, second)
+    and first.puzzles.row(id) is not none
+    and is_told_of_error(first, member, :show_grid(id))
+      == is_told_of_error(second, member, :show_grid(id))
+}
+
+proof fn solutions_change_no_feed(first: State, second: State, caller: Teammate, id: Text) {
+  require judge_alike(first, second, caller.caller.id, id)
+  claim identical(access.own_grid(first, caller, id), access.own_grid(second, caller, id))
+  claim identical(access.feed_for(first, caller, id), access.feed_for(second, caller, id))
+}
+
+proof fn solutions_change_no_opened_row(
+  first: State,
+  second: State,
+  tx: Tx,
+  id: Text,
+  tip_id: Text,
+) {
+  require judge_alike(first, second, tx.user_id, id)
+  claim identical(
+    access.row_after_opening(first, tx, id, tip_id),
+    access.row_after_opening(second, tx, id, tip_id),
+  )
 }
 
 // Any tip in a solver's reply is their own, or shows just the fields that are due at their level.
